@@ -33,7 +33,7 @@ pub table can_show(cause: Cause, sign: Sign) -> Bool {
   :under_stirred | :sharp_snap or :soft_break or :creamy or :instant => true
 
   :over_seeded   | :on_time or :level or :thick or :lumpy    => true
-  :over_seeded   | :glossy or :part_dull or :dull or :unmarked or :streaks => true
+  :over_seeded   | :part_dull or :dull or :unmarked or :streaks => true
   :over_seeded   | :hard or :smooth                          => true
   :over_seeded   | :sharp_snap or :creamy                    => true
 
@@ -72,10 +72,10 @@ claim every cause: Cause {
   }
 }
 
-// No two causes are alike.
+// No cause hides behind another: each can show something that rules the other out.
 claim every one: Cause {
   every other: Cause {
-    one == other or any sign: Sign { can_show(one, sign) != can_show(other, sign) }
+    one == other or any sign: Sign { can_show(one, sign) and not can_show(other, sign) }
   }
 }
 

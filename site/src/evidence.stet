@@ -1,0 +1,96 @@
+// What follows from a list of answers: which causes still stand, and what to ask next.
+import ./causes { Cause }
+import ./checks { Check }
+import ./key { can_show, tells_apart }
+import ./signs { Sign }
+
+pub type Answer = saw(Sign) | cant_tell(Check)
+
+pub fn Answer.check(self) -> Check {
+  match self {
+    :saw(sign) => sign.check
+    :cant_tell(check) => check
+  }
+}
+
+pub fn Answer.label(self) -> Str {
+  match self {
+    :saw(sign) => sign.label
+    :cant_tell(_) => "Can't tell"
+  }
+}
+
+pub fn Answer.rules_out(self, cause: Cause) -> Bool {
+  self is :saw(sign) and not can_show(cause, sign)
+}
+
+// The causes that no answer has ruled out.
+pub fn standing(answers: [Answer]) -> List<Cause> {
+  claim every cause: Cause {
+    result.has(cause) == every answer in answers {
+      if answer is :saw(sign) { can_show(cause, sign) }
+    }
+  }
+
+  Cause.all.filter(cause => not answers.any(answer => answer.rules_out(cause)))
+}
+
+pub proof fn cant_tell_eliminates_nothing(answers: [Answer], check: Check, after: [Answer]) {
+  require after == answers + [Answer.cant_tell(check)]
+  claim every cause: Cause { standing(after).has(cause) == standing(answers).has(cause) }
+}
+
+// The first answer that ruled a cause out.
+pub fn ruled_out_by(answers: [Answer], cause: Cause) -> Answer? {
+  claim (result is none) == standing(answers).has(cause)
+
+  answers.first_where(answer => answer.rules_out(cause))
+}
+
+// Why the slip passes over a check.
+pub table Skip  | reason: Str {
+  no_difference | "Not needed: it would rule out nothing more"
+  unfair_timing | "Skipped: timing only counts on a cool bench"
+}
+
+// Why a check isn't worth making after these answers, or none if it is.
+pub fn reason_to_skip(check: Check, answers: [Answer]) -> Skip? {
+  // A fridge sets bad chocolate quickly, and a warm room sets good chocolate slowly.
+  if check == :time and (answers.has(:saw(:fridge)) or answers.has(:saw(:warm_spot))) {
+    return :unfair_timing
+  }
+
+  causes = standing(answers)
+
+  // A bowl is never written off untasted, even if only one cause is left.
+  if check == :melt and causes.any(cause => not cause.can_retemper) { return none }
+  if tells_apart(check, causes) { none } else { :no_difference }
+}
+
+// The check to make next, or none if the slip is finished.
+pub fn next_check(answers: [Answer]) -> Check? {
+  claim if result is some(check) {
+    every answer in answers { answer.check().number() < check.number() }
+  }
+
+  Check.all.first_where(
+    check => is_after(check, answers) and reason_to_skip(check, answers) is none
+  )
+}
+
+fn is_after(check: Check, answers: [Answer]) -> Bool {
+  answers.all(answer => answer.check().number() < check.number())
+}
+
+// Throwing away a good bowl is the costliest mistake that the key could lead to.
+pub proof fn never_written_off_untasted(answers: [Answer], cause: Cause) {
+  require next_check(answers) is none and standing(answers).has(cause) and not cause.can_retemper
+  claim any answer in answers { answer.check() == :melt }
+  claim not answers.has(:saw(:creamy)) and not answers.has(:saw(:instant))
+}
+
+// The next costliest is moulding a whole batch from a bad one.
+pub proof fn never_passed_with_a_defect(answers: [Answer], sign: Sign) {
+  require standing(answers).has(:in_temper) and answers.has(:saw(sign)) and sign.check != :place
+  claim sign is :on_time | :level | :glossy | :unmarked | :hard | :smooth | :sharp_snap | :creamy
+}
