@@ -1,0 +1,47 @@
+import ./causes { Cause }
+import ./evidence { standing }
+import ./key { can_show }
+import ./signs { signs_of }
+
+// A slip that's asking for this check, with "can't tell" for all those before it.
+fn asking(check: Check) -> Slip {
+  after_ticks(Slip(), Check.all[..Int(check)].map(earlier => Answer.cant_tell(earlier)))
+}
+
+test "changing an answer keeps those before it, and clears those after it" {
+  slip = after_ticks(Slip(), [:saw(:cool_bench), :saw(:late), :saw(:level), :saw(:on_time)])
+  expect slip.answers == [:saw(:cool_bench), :saw(:on_time)]
+  expect slip.last_ticked(:coat) == :saw(:level)
+}
+
+test "ticking the same box again clears nothing" {
+  expect after_ticks(asking(:rub), [:cant_tell(:place)]) == asking(:rub)
+}
+
+test "a check can't be answered before its turn" {
+  expect after_ticks(Slip(), [:saw(:sharp_snap)]) == Slip()
+}
+
+test "every check is made on the strip itself the first time through" {
+  for check in Check.all { expect asking(check).can_inspect(check) }
+}
+
+test "being told to rub spoils the surface, even if she goes back without answering" {
+  expect after_ticks(asking(:touch), [:saw(:level)]).can_inspect(:shine)
+  slip = after_ticks(asking(:rub), [:saw(:level)])
+  expect next_check(slip.answers) == :shine
+  expect not slip.can_inspect(:shine) and slip.can_inspect(:snap)
+}
+
+test "true answers always end with the real cause standing" (cause: Cause, picks: [u8; 9]) {
+  var slip = Slip()
+  for pick in picks {
+    check = next_check(slip.answers) else break
+    true_signs = signs_of(check).filter(sign => can_show(cause, sign))
+    choices = true_signs.map(sign => Answer.saw(sign)) + [Answer.cant_tell(check)]
+    slip.tick(choices[Int(pick) % choices.size])
+  }
+
+  expect next_check(slip.answers) is none
+  expect standing(slip.answers).has(cause)
+}
