@@ -1,0 +1,38 @@
+main {
+  --gutter: 1.75rem;
+  position: relative;
+  width: min(70rem, 100% - 2rem);
+  margin: 1.75rem auto 3rem;
+  background: var(--paper);
+  color: var(--print);
+  box-shadow: 0 1.5rem 3rem #0008;
+}
+
+/* The slip has been torn from a pad along its perforations. */
+main::before, main::after {
+  content: "";
+  position: absolute;
+  inset-inline: 0;
+  height: 8px;
+  background: radial-gradient(circle at 50% 0, transparent 4px, var(--paper) 4.5px) 0 0 / 14px 8px round;
+}
+
+main::before { top: -7px }
+main::after { bottom: -7px; scale: 1 -1 }
+
+header {
+  display: flex;
+  flex-wrap: wrap;
+  justify-content: space-between;
+  align-items: center;
+  gap: 0.75rem 2rem;
+  padding: 1.1rem var(--gutter) 1rem;
+  border-bottom: 4px double var(--print);
+}
+
+hgroup p { color: var(--print-faint) }
+h1 { font-size: clamp(1.7rem, 5vw, 2.6rem); line-height: 1.1; letter-spacing: -0.01em }
+
+@media screen and (width < 44rem) {
+  main { --gutter: 1rem; width: calc(100% - 0.75rem); margin-block: 1rem }
+}

@@ -1,0 +1,8 @@
+// The page's state: the slip that's being filled in.
+import ./evidence { Answer, next_check }
+import ./slip { Slip }
+
+pub var slip = Slip()
+pub live asking = next_check(@slip.answers)
+
+pub fn tick(answer: Answer) { @slip.tick(answer) }

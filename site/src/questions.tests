@@ -1,0 +1,72 @@
+import test_tabs { css, open_tab }
+import ./helpers { answer, asked, change_to, pass_over, ticked }
+
+with test_tabs
+
+test "the questions go from setting to looking, feeling, snapping and melting" {
+  tab = open_tab("/")
+  var questions: List<Text> = []
+  while asked(tab).first() is some(question) {
+    questions.push(question)
+    pass_over(tab, 1)
+  }
+
+  expect questions == [
+    "Where did the strip set?", "How soon did it lose its wet look?", "How does the coat lie?",
+    "How does it take the light?", "Are there any marks on it?", "How does it feel to one touch?",
+    "How does it feel when rubbed?", "How does it break?", "How does it melt?",
+  ]
+}
+
+test "the instruction to break the strip can't be read ahead of its turn" {
+  tab = open_tab("/")
+  pass_over(tab, 6)
+  expect not tab.screen().contains("break it beside your ear")
+  expect tab.texts(css(".closed em")) == ["Not yet", "Not yet"]
+  pass_over(tab, 1)
+  expect tab.screen().contains("break it beside your ear")
+}
+
+test "a change clears only the later answers, and the same tick again clears nothing" {
+  tab = open_tab("/")
+  answer(tab, ["On a cool bench", "Late", "Thin and level", "Dull all over"])
+  change_to(tab, "Late")
+  expect ticked(tab) == ["On a cool bench", "Late", "Thin and level", "Dull all over"]
+  change_to(tab, "On time")
+  expect ticked(tab) == ["On a cool bench", "On time"]
+  expect asked(tab)
+    == ["How does the coat lie?", "Lift it by the paper, and look along it from the side."]
+}
+
+test "once she's told to rub, break or taste, nothing on the slip asks her to look" {
+  tab = open_tab("/")
+  pass_over(tab, each(6, 7, 8))
+  change_to(tab, "Thin and level")
+  from_memory = "From memory only: the strip is past this check."
+  expect asked(tab) == ["How did it take the light?", from_memory]
+  expect tab.texts(css(".method")) == [from_memory, from_memory, from_memory, from_memory]
+}
+
+test "a check that's passed over says why" {
+  tab = open_tab("/")
+  answer(tab, ["Fridge or damp air"])
+  expect tab.texts(css("#check-time em")) == ["Skipped: timing only counts on a cool bench"]
+  change_to(tab, "On a cool bench")
+  answer(tab, ["Very late"])
+  expect tab.texts(css("#check-coat em")) == ["Not needed: it would rule out nothing more"]
+}
+
+test "the keyboard goes on from the next question" {
+  tab = open_tab("/")
+  answer(tab, ["On a cool bench"])
+  expect tab.is_focused(css("#check-time"))
+  tab.press("tab")
+  tab.press("enter")
+  expect ticked(tab) == ["On a cool bench", "On time"]
+}
+
+test "a double click ticks one box" {
+  tab = open_tab("/")
+  tab.double_click(css("b", text: "On a cool bench"))
+  expect ticked(tab) == ["On a cool bench"]
+}

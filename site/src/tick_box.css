@@ -1,0 +1,56 @@
+button {
+  display: grid;
+  grid-template-columns: auto 1fr;
+  align-content: start;
+  align-items: start;
+  gap: 0.45rem 0.5rem;
+  width: 100%;
+  padding: 0.55rem;
+  border: 1px solid var(--rule);
+  border-radius: var(--radius);
+  text-align: start;
+  line-height: 1.2;
+  cursor: pointer;
+}
+
+@media (hover: hover) {
+  button:hover { border-color: var(--print); background: white }
+}
+
+button[aria-pressed="true"] {
+  border-color: var(--blue-pen);
+  background: #edf0f8;
+  color: var(--blue-pen);
+}
+
+b { font-size: 1rem }
+small { display: block; margin-top: 0.15rem; color: var(--print-faint); font-size: 0.87rem; line-height: 1.2 }
+
+.box {
+  position: relative;
+  width: 1.1rem;
+  height: 1.1rem;
+  margin-top: 0.05rem;
+  border: 1.5px solid var(--print);
+  background: white;
+}
+
+/* Like a real tick, it overshoots its box. */
+.box svg {
+  position: absolute;
+  left: -0.1rem;
+  bottom: -0.05rem;
+  width: 1.5rem;
+  max-width: none;
+  fill: none;
+  stroke: var(--blue-pen);
+  stroke-width: 3;
+  stroke-linecap: round;
+  stroke-linejoin: round;
+  stroke-dasharray: 1;
+  animation: tick 0.25s ease-out;
+}
+
+@keyframes tick {
+  from { stroke-dashoffset: 1 }
+}

@@ -1,0 +1,36 @@
+import ./bench
+import ./evidence { Answer }
+
+// This is a button and not a radio button, whose arrow keys would tick each box that they passed,
+// and so clear answers or call for the strip to be broken.
+pub view TickBox(answer: Answer) {
+  live is_ticked = bench.slip.answers.has(answer)
+
+  <button
+    class="plain"
+    aria-pressed={@is_ticked}
+    on.click={tick_and_move_on(answer, event.click_count)}
+  >
+    <span class="box">
+      if @is_ticked {
+        <svg viewBox="0 0 24 24" aria-hidden="true">
+          <path d="M3 13c3 2 4 4 6 8C12 13 16 7 23 2" pathLength="1"/>
+        </svg>
+      }
+    </span>
+    <span class="words">
+      <b>{answer.label()}</b>
+      if answer is :saw(sign) { <small>{sign.detail}</small> }
+    </span>
+  </button>
+}
+
+fn tick_and_move_on(answer: Answer, click_count: Int) {
+  // The page scrolls after a tick, so the second half of a double click may land on another box.
+  if click_count > 1 { return }
+
+  bench.tick(answer)
+  id = if bench.asking is some(check) { "check-{check.name}" } else { "finding" }
+  Window.focus(id)
+  Window.scroll_into_view(id)
+}
