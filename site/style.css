@@ -43,6 +43,11 @@ h1, h2, h3, h4, p, ol, ul, figure {
   text-transform: uppercase;
 }
 
+/* This keeps whatever is scrolled to clear of the margin, when that's at the foot of the window. */
+@media (width < 60rem) and (height > 30rem) {
+  html { scroll-padding-bottom: 7rem }
+}
+
 @media (prefers-reduced-motion: no-preference) {
   html { scroll-behavior: smooth }
 }

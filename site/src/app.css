@@ -33,6 +33,34 @@ header {
 hgroup p { color: var(--print-faint) }
 h1 { font-size: clamp(1.7rem, 5vw, 2.6rem); line-height: 1.1; letter-spacing: -0.01em }
 
+.sheet {
+  display: grid;
+  grid-template-columns: minmax(0, 1fr) 17rem;
+}
+
+aside { border-left: 4px double var(--red-pen) }
+
+.pinned {
+  display: grid;
+  gap: 0.9rem;
+  padding: 0.75rem 1.25rem 1rem;
+}
+
+@media screen {
+  .pinned { position: sticky; top: 0; max-height: 100dvh; overflow-y: auto }
+}
+
+/* With no room at the side, the margin runs along the foot of the window. */
+@media screen and (width < 60rem) {
+  .sheet { display: block }
+  aside { border-left: 0; border-top: 4px double var(--red-pen); background: var(--paper) }
+  .pinned { padding: 0.4rem var(--gutter) 0.6rem }
+}
+
+@media screen and (width < 60rem) and (height > 30rem) {
+  aside { position: sticky; bottom: 0 }
+}
+
 @media screen and (width < 44rem) {
   main { --gutter: 1rem; width: calc(100% - 0.75rem); margin-block: 1rem }
 }

@@ -1,4 +1,5 @@
 import site
+import ./margin { Margin }
 import ./questions { Questions }
 
 const config = site.Config { base: "./" }
@@ -16,6 +17,7 @@ view Page() {
     </header>
     <div class="sheet">
       <div class="body"><Questions/></div>
+      <aside><div class="pinned"><Margin/></div></aside>
     </div>
   </main>
 }

@@ -23,7 +23,7 @@ header .cost-feel, header .cost-destroy { color: var(--red-pen) }
   align-items: start;
   gap: 0.7rem 0.75rem;
   padding: 0.9rem var(--gutter) 1.1rem;
-  scroll-margin-block: 3rem 4rem;
+  scroll-margin-block: 2.5rem 1.5rem;
 }
 
 .asking {
