@@ -1,5 +1,6 @@
 import site
 import ./margin { Margin }
+import ./particulars { Particulars }
 import ./questions { Questions }
 
 const config = site.Config { base: "./" }
@@ -15,6 +16,7 @@ view Page() {
         </p>
       </hgroup>
     </header>
+    <Particulars/>
     <div class="sheet">
       <div class="body"><Questions/></div>
       <aside><div class="pinned"><Margin/></div></aside>
