@@ -1,0 +1,63 @@
+// What a finished slip concludes.
+import ./causes { Cause }
+import ./checks { Check }
+import ./evidence { Answer, standing }
+import ./key { tells_apart }
+
+// Whether the chocolate can be tempered again.
+pub type Outlook = no_need | yes | no | uncertain
+
+pub data Finding {
+  // Every cause that fits all the answers, or if there's none, those that come nearest.
+  causes: List<Cause>,
+  is_exact: Bool,
+  outlook: Outlook,
+}
+
+pub fn conclude(answers: [Answer]) -> Finding {
+  spec left = standing(answers)
+  claim result.is_exact == not left.is_empty()
+  claim if result.is_exact { result.causes == left } else { result.outlook == :uncertain }
+  claim (result.outlook == :no)
+    == (result.is_exact and every cause in left { not cause.can_retemper })
+  claim (result.outlook is :yes | :no_need)
+    == (result.is_exact and every cause in left { cause.can_retemper })
+  claim (result.outlook == :no_need) == (left == [Cause.in_temper])
+
+  causes = standing(answers)
+  if causes.is_empty() {
+    Finding { causes: nearest(answers), is_exact: false, outlook: :uncertain }
+  } else {
+    Finding { outlook: outlook_for(causes), causes, is_exact: true }
+  }
+}
+
+fn outlook_for(causes: [Cause]) -> Outlook {
+  if causes == [Cause.in_temper] { return :no_need }
+  if causes.all(cause => cause.can_retemper) { return :yes }
+  if causes.any(cause => cause.can_retemper) { :uncertain } else { :no }
+}
+
+// The slip stops at the answer that rules out the last cause, so that answer would be outvoted by
+// the rest. But a burnt taste mustn't be ignored, so its own best explanations are named too.
+fn nearest(answers: [Answer]) -> List<Cause> {
+  last = answers.last() else return []
+  overall = least_contradicted(Cause.all, answers)
+  for_last = least_contradicted(standing([last]), answers)
+  Cause.all.filter(cause => overall.has(cause) or for_last.has(cause))
+}
+
+fn least_contradicted(causes: [Cause], answers: [Answer]) -> List<Cause> {
+  fewest = causes.map(cause => against(cause, answers).size).min()
+  causes.filter(cause => against(cause, answers).size == fewest)
+}
+
+pub fn against(cause: Cause, answers: [Answer]) -> List<Answer> {
+  answers.filter(answer => answer.rules_out(cause))
+}
+
+// The checks that she couldn't answer, and that might have narrowed the finding.
+pub fn worth_another_try(answers: [Answer]) -> List<Check> {
+  causes = standing(answers)
+  Check.all.filter(check => answers.has(:cant_tell(check)) and tells_apart(check, causes))
+}

@@ -1,0 +1,32 @@
+import ./evidence { next_check }
+import ./signs { signs_of }
+
+test "a burnt taste is named even when every other answer points elsewhere" {
+  answers: List<Answer> = [
+    :saw(:cool_bench), :saw(:very_late), :saw(:soft), :saw(:greasy), :saw(:burnt),
+  ]
+  expect conclude(answers) == Finding {
+    causes: [:overheated, :stray_fat, :scorched],
+    is_exact: false,
+    outlook: :uncertain,
+  }
+}
+
+test "a check is only worth another try if it could part the causes that are left" {
+  answers: List<Answer> = [
+    :saw(:cool_bench), :saw(:very_late), :cant_tell(:coat), :cant_tell(:melt),
+  ]
+  expect worth_another_try(answers) == [:melt]
+}
+
+test "however she answers, the slip ends by naming a cause" (picks: [u8; 9]) {
+  var answers: List<Answer> = []
+  for pick in picks {
+    check = next_check(answers) else break
+    choices = signs_of(check).map(sign => Answer.saw(sign)) + [Answer.cant_tell(check)]
+    answers.push(choices[Int(pick) % choices.size])
+  }
+
+  expect next_check(answers) is none
+  expect not conclude(answers).causes.is_empty()
+}
