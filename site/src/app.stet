@@ -1,7 +1,9 @@
 import site
+import ./bench
 import ./margin { Margin }
 import ./particulars { Particulars }
 import ./questions { Questions }
+import ./report { Report }
 
 const config = site.Config { base: "./" }
 
@@ -18,7 +20,10 @@ view Page() {
     </header>
     <Particulars/>
     <div class="sheet">
-      <div class="body"><Questions/></div>
+      <div>
+        <Questions/>
+        if bench.asking is none { <Report/> }
+      </div>
       <aside><div class="pinned"><Margin/></div></aside>
     </div>
   </main>

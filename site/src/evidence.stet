@@ -20,6 +20,8 @@ pub fn Answer.label(self) -> Str {
   }
 }
 
+pub fn Answer.citation(self) -> Text { "No. {@check().number()}: {@label()}" }
+
 pub fn Answer.rules_out(self, cause: Cause) -> Bool {
   self is :saw(sign) and not can_show(cause, sign)
 }

@@ -26,7 +26,7 @@ view Entry(cause: Cause) {
     <span class="cause">{cause.title}</span>
     if @reason is some(answer) {
       <span class="sr-only">" is ruled out by "</span>
-      <small>"No. {answer.check().number()}: {answer.label()}"</small>
+      <small>{answer.citation()}</small>
     }
   </li>
 }

@@ -30,7 +30,11 @@ fn tick_and_move_on(answer: Answer, click_count: Int) {
   if click_count > 1 { return }
 
   bench.tick(answer)
-  id = if bench.asking is some(check) { "check-{check.name}" } else { "finding" }
-  Window.focus(id)
-  Window.scroll_into_view(id)
+  if bench.asking is some(check) {
+    Window.focus("check-{check.name}")
+    Window.scroll_into_view("check-{check.name}")
+  } else {
+    Window.focus("finding")
+    Window.scroll_to("finding")
+  }
 }

@@ -1,0 +1,81 @@
+// What each cause means, and what to do about it. The strip may be in pieces by now, so a remedy
+// only ever asks for a fresh one.
+import ./causes { Cause }
+import ./chocolate { Chocolate }
+
+pub table explanation(cause: Cause) -> Str {
+  :in_temper     => "The chocolate is in temper. It has enough of the right crystals to set glossy and hard."
+  :warm_room     => "The strip cooled too slowly to set well. The bowl itself may be fine."
+  :condensation  => "Damp settled on the strip and drew sugar to its surface. The bowl is probably fine."
+  :under_stirred => "The crystals are there, but the bowl has warm and cool pockets that set differently."
+  :over_seeded   => "The bowl got too cool or stood too long, and has grown too many crystals."
+  :under_seeded  => "There are some good crystals, but too few to lead the rest as it sets."
+  :overheated    => "The bowl was too warm after seeding, and the good crystals melted away."
+  :stray_fat     => "Oil, butter or compound coating has got in, and keeps the cocoa butter from setting hard."
+  :moisture      => "Steam or a drop of water has got in, and made the sugar clump."
+  :scorched      => "Some of it got hot enough to burn the cocoa, milk or sugar."
+}
+
+pub fn steps(cause: Cause, chocolate: Chocolate) -> List<Text> {
+  working = chocolate.working.in_both()
+  match cause {
+    :in_temper => ["Use it now.", "Hold it at {working}, and stir it every few minutes."]
+    :warm_room => [
+      "Hold the bowl at {working}, and add nothing to it.",
+      "Set a fresh strip somewhere at 18–20 °C (64–68 °F).",
+    ]
+    :condensation => [
+      "Hold the bowl at {working}, and keep this strip out of it.",
+      "Set a fresh strip on a cool, dry bench, away from the fridge and any steam.",
+    ]
+    :under_stirred => [
+      "Scrape down the sides and the bottom, and stir slowly for two minutes.",
+      "When it reads {working} all through, dip a fresh strip.",
+    ]
+    :over_seeded => [
+      "Warm it for five seconds at a time, or stir in a little warm, untempered chocolate.",
+      "Stop as soon as it flows, at no more than {working}.",
+      "Dip a fresh strip.",
+    ]
+    :under_seeded => [
+      "Bring the bowl to {working}.",
+      "Stir in finely grated tempered chocolate, about 10 g for every 500 g.",
+      "Keep stirring until it's smooth, and then dip a fresh strip.",
+    ]
+    :overheated => [
+      "Take the bowl off the heat.",
+      "Stir in finely chopped tempered chocolate, a handful at a time, until it's down to {chocolate.cooling.in_both()}.",
+      "Warm it gently to {working}, lift out any lumps, and dip a fresh strip.",
+    ]
+    :stray_fat => [
+      "Add no more seed, since it would be wasted.",
+      "Label this batch, and put it aside.",
+      "Start again with new chocolate, and a bowl and spatula that are free of grease.",
+    ]
+    :moisture => [
+      "Move the bowl away from the steam. More heat won't loosen it.",
+      "Whisk in hot cream, a spoonful at a time, until it's smooth.",
+      "Start again with new chocolate, in a bowl that's bone dry.",
+    ]
+    :scorched => [
+      "Take the bowl off the heat, and don't mix it with good chocolate.",
+      "Start again with new chocolate, and melt it gently to {chocolate.melting.in_both()}.",
+    ]
+  }
+}
+
+pub table prospects(cause: Cause) -> Str {
+  :in_temper                  => "Whatever is left over can be tempered again another day."
+  :warm_room or :condensation => "It can be tempered again, but you may not need to."
+  :under_stirred or :over_seeded or :under_seeded or :overheated => "The chocolate is unharmed, and can be tempered again."
+  :stray_fat                  => "It won't temper again, but it's good for ganache, sauce or baking."
+  :moisture                   => "It won't temper again, but it makes a good ganache or sauce."
+  :scorched                   => "It won't temper again. If it tastes burnt, throw it away."
+}
+
+test "the words agree with the rule about what can be tempered again" {
+  for cause in Cause.all {
+    expect prospects(cause).contains("can be tempered again") == cause.can_retemper
+    expect prospects(cause).contains("won't temper again") != cause.can_retemper
+  }
+}

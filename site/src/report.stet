@@ -1,0 +1,83 @@
+// The foot of a finished slip.
+import ./bench
+import ./causes { Cause }
+import ./finding { Finding, Outlook, against, conclude, worth_another_try }
+import ./remedies
+
+pub view Report() {
+  live found = conclude(bench.slip.answers)
+
+  <section id="finding" aria-label="Finding" tabindex="-1">
+    <h2 class="caption band">"Finding"</h2>
+    <div class="summary">
+      <Headline found={@found}/>
+      <p class="stamp outlook-{@found.outlook.name}">
+        <span class="caption">"Temper again? "</span>
+        <strong>{stamp(@found.outlook)}</strong>
+      </p>
+    </div>
+    for cause in @found.causes {
+      <Remedy cause={cause} is_alone={@found.is_exact and @found.causes.size == 1}/>
+    }
+  </section>
+}
+
+table stamp(outlook: Outlook) -> Str {
+  :no_need   => "No need"
+  :yes       => "Yes"
+  :no        => "No"
+  :uncertain => "Not certain"
+}
+
+view Headline(found: Finding) {
+  <hgroup>
+    if not found.is_exact {
+      <h3>"No one cause fits every answer"</h3>
+      <p>
+        "There may be two faults at once, or a wrong tick above. These come nearest. "
+        "Test a fresh strip before you give up on the bowl."
+      </p>
+    } else if found.causes is [cause] {
+      <p class="caption">
+        if cause == :in_temper { "Passed" } else { "Likely fault" }
+      </p>
+      <h3>{cause.title}</h3>
+      <p>{remedies.explanation(cause)}</p>
+    } else {
+      <h3>"{found.causes.size} causes remain"</h3>
+      <p>
+        "They run from the least trouble to the most. Begin with the first, "
+        "and go on only if a fresh strip is no better."
+      </p>
+      <Doubts/>
+    }
+  </hgroup>
+}
+
+view Doubts() {
+  titles = worth_another_try(bench.slip.answers).map(check => check.title.lower_ascii())
+
+  if titles.is_empty() { return }
+  <p class="doubts">"On a fresh strip, you could narrow it down by: {titles.join(", ")}."</p>
+}
+
+// A cause that stands alone has already been named and explained by the headline.
+view Remedy(cause: Cause, is_alone: Bool) {
+  <article>
+    if not is_alone {
+      <header>
+        <h4>{cause.title}</h4>
+        <p>{remedies.explanation(cause)}</p>
+        for answer in against(cause, bench.slip.answers) key answer.check() {
+          <p class="against">"Doesn't fit {answer.citation()}"</p>
+        }
+      </header>
+    }
+    <p class="caption">"The bowl, now"</p>
+    <ol>
+      for step in remedies.steps(cause, bench.chocolate) { <li>{step}</li> }
+    </ol>
+    <p class="caption">"Afterwards"</p>
+    <p class="prospects" class.lost={not cause.can_retemper}>{remedies.prospects(cause)}</p>
+  </article>
+}

@@ -1,0 +1,81 @@
+import test_tabs { BrowserTab, css, open_tab }
+import ./helpers { answer, asked, change_to, pass_over }
+
+with test_tabs
+
+// The headline, and then the stamp's answer to "Temper again?"
+fn verdict(tab: BrowserTab) -> List<Text> { tab.texts(css("#finding h3, .stamp strong")) }
+
+test "a dull, streaked strip is short of seed, and is never rubbed or broken" {
+  tab = open_tab("/")
+  tab.click("Milk")
+  answer(tab, ["On a cool bench", "Late", "Thin and level", "Dull all over", "Pale streaks"])
+  expect verdict(tab) == ["Too little seed", "Yes"]
+  expect tab.texts(css("#finding li")) == [
+    "Bring the bowl to 29–30 °C (84–86 °F).",
+    "Stir in finely grated tempered chocolate, about 10 g for every 500 g.",
+    "Keep stirring until it's smooth, and then dip a fresh strip.",
+  ]
+  expect asked(tab).is_empty() and tab.count(css(".closed")) == 4
+  expect tab.is_focused(css("#finding"))
+}
+
+test "good chocolate is passed" {
+  tab = open_tab("/")
+  answer(tab, ["On a cool bench", "On time", "Thin and level", "Even shine", "One even colour"])
+  answer(tab, ["Dry and hard", "Smooth", "Sharp snap"])
+  expect verdict(tab) == ["Nothing wrong", "No need"]
+}
+
+test "a bowl with water in it can't be tempered again" {
+  tab = open_tab("/")
+  answer(tab, ["On a cool bench", "Late", "Thick and ridged", "Dull in places"])
+  expect verdict(tab).is_empty()
+  answer(tab, ["Gritty"])
+  expect verdict(tab) == ["Moisture in the bowl", "No"]
+  expect tab.texts(css(".prospects"))
+    == ["It won't temper again, but it makes a good ganache or sauce."]
+}
+
+test "when several causes remain, each is shown with its remedy" {
+  tab = open_tab("/")
+  answer(tab, ["On a cool bench", "Very late", "One even colour", "Soft or melting", "Greasy"])
+  pass_over(tab, 2)
+  expect verdict(tab) == ["2 causes remain", "Not certain"]
+  expect tab.texts(css("#finding h4")) == ["Overheating", "Stray fat or oil"]
+  expect tab.texts(css(".ringed")) == ["Overheating", "Stray fat or oil"]
+  expect tab.texts(css("#finding li:first-child"))
+    == ["Take the bowl off the heat.", "Add no more seed, since it would be wasted."]
+  expect tab.texts(css(".doubts"))
+    == ["On a fresh strip, you could narrow it down by: the snap, the melt."]
+}
+
+test "if she can't tell anything, all ten are shown" {
+  tab = open_tab("/")
+  pass_over(tab, 9)
+  expect verdict(tab) == ["10 causes remain", "Not certain"]
+  expect tab.texts(css("#finding h4")) == tab.texts(css(".cause"))
+}
+
+test "answers that disagree get the nearest causes, and what counts against each" {
+  tab = open_tab("/")
+  answer(tab, ["On a cool bench", "In patches", "Thick and ridged"])
+  expect verdict(tab) == ["No one cause fits every answer", "Not certain"]
+  expect tab.texts(css("#finding h4")) == [
+    "Too little stirring",
+    "Over-crystallised",
+    "Too little seed",
+    "Moisture in the bowl",
+    "Scorching",
+  ]
+  (time, coat) = ("Doesn't fit No. 2: In patches", "Doesn't fit No. 3: Thick and ridged")
+  expect tab.texts(css(".against")) == [coat, time, coat, time, time]
+}
+
+test "changing an answer withdraws the finding" {
+  tab = open_tab("/")
+  answer(tab, ["On a cool bench", "Very late", "Pale streaks"])
+  expect verdict(tab) == ["Overheating", "Yes"]
+  change_to(tab, "Late")
+  expect verdict(tab).is_empty() and tab.count(css(".ringed")) == 0
+}
