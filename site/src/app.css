@@ -3,6 +3,7 @@ main {
   position: relative;
   width: min(70rem, 100% - 2rem);
   margin: 1.75rem auto 3rem;
+  scroll-margin-top: 2rem;
   background: var(--paper);
   color: var(--print);
   box-shadow: 0 1.5rem 3rem #0008;
@@ -32,6 +33,9 @@ header {
 
 hgroup p { color: var(--print-faint) }
 h1 { font-size: clamp(1.7rem, 5vw, 2.6rem); line-height: 1.1; letter-spacing: -0.01em }
+
+.counterfoil { display: flex; align-items: center; gap: 1rem }
+.serial { color: var(--red-pen); font: 1.35rem var(--font-typed) }
 
 .sheet {
   display: grid;

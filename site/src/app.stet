@@ -1,5 +1,7 @@
 import site
+import widgets/dialog
 import ./bench
+import ./fresh_strip { FreshStripButton }
 import ./margin { Margin }
 import ./particulars { Particulars }
 import ./questions { Questions }
@@ -8,7 +10,7 @@ import ./report { Report }
 const config = site.Config { base: "./" }
 
 view Page() {
-  <main class="light">
+  <main id="slip" class="light">
     <header>
       <hgroup>
         <p class="caption">"Tempering room · Inspection slip"</p>
@@ -17,6 +19,10 @@ view Page() {
           "You have one strip, so look first, touch next and break it last. Tick what you find."
         </p>
       </hgroup>
+      <div class="counterfoil">
+        <p class="serial">"No. {bench.strip_number.zero_pad(4)}"</p>
+        <FreshStripButton label="New strip" class="small"/>
+      </div>
     </header>
     <Particulars/>
     <div class="sheet">
@@ -26,5 +32,6 @@ view Page() {
       </div>
       <aside><div class="pinned"><Margin/></div></aside>
     </div>
+    <dialog.ConfirmDialog/>
   </main>
 }

@@ -1,4 +1,5 @@
 // The boxes at the head of the slip.
+import widgets/relative_time { RelativeTime }
 import ./bench
 import ./chocolate { Chocolate }
 
@@ -26,5 +27,11 @@ pub view Particulars() {
         "Stir the bowl now and then, and hold it at " <b>{bench.chocolate.working.in_both()}</b>
       </p>
     </div>
+    if bench.dipped_at is some(moment) {
+      <div>
+        <p class="caption">"Dipped"</p>
+        <RelativeTime at={moment} is_past={true}/>
+      </div>
+    }
   </div>
 }

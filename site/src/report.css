@@ -56,6 +56,14 @@ li::marker { font: 700 0.95rem var(--font-label) }
 .against { color: var(--red-pen); font: 0.85rem/1.6 var(--font-typed) }
 .lost { color: var(--red-pen) }
 
+footer {
+  display: flex;
+  flex-wrap: wrap;
+  gap: 0.6rem;
+  padding: 1rem var(--gutter) 1.25rem;
+  border-top: 1px solid var(--print);
+}
+
 @media screen and (width < 44rem) {
   article { grid-template-columns: 1fr; gap: 0.2rem }
   article .caption { margin-top: 0.4rem }

@@ -2,6 +2,7 @@
 import ./bench
 import ./causes { Cause }
 import ./finding { Finding, Outlook, against, conclude, worth_another_try }
+import ./fresh_strip { FreshStripButton }
 import ./remedies
 
 pub view Report() {
@@ -19,6 +20,9 @@ pub view Report() {
     for cause in @found.causes {
       <Remedy cause={cause} is_alone={@found.is_exact and @found.causes.size == 1}/>
     }
+    <footer>
+      <FreshStripButton label="Test a fresh strip" class="primary"/>
+    </footer>
   </section>
 }
 

@@ -1,4 +1,5 @@
 // One inspection of one strip.
+import json { Json }
 import ./checks { Check, Wear }
 import ./evidence { Answer, next_check }
 
@@ -12,6 +13,7 @@ pub type Slip {
   remembered: List<Answer>,
 }
   // The answers are in the order of the checks, with at most one for each.
+  // allow(slow-guard): A slip has at most nine answers.
   claim every later in 0..@answers.size {
     every earlier in 0..later {
       @answers[earlier].check().number() < @answers[later].check().number()
@@ -20,6 +22,8 @@ pub type Slip {
   // The wear covers every check that's on show, including the one that's being asked.
   claim every answer in @answers { answer.check().leaves.rank <= @wear.rank }
   claim if next_check(@answers) is some(check) { check.leaves.rank <= @wear.rank }
+
+pub Slip is Json
 
 pub fn Slip.new() -> Slip {
   claim result.answers.is_empty() and result.wear == :intact
