@@ -34,6 +34,7 @@ header .cost-feel, header .cost-destroy { color: var(--red-pen) }
 h3 { font-size: 1.25rem; line-height: 1.3 }
 .method { color: var(--print-faint); font-size: 1rem }
 .asking .method { color: var(--print) }
+.asking.from-memory .method { color: var(--red-pen) }
 
 .numeral {
   flex: none;

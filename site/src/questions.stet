@@ -32,6 +32,7 @@ view OpenCheck(check: Check) {
     id="check-{check.name}"
     class="check"
     class.asking={bench.asking == check}
+    class.from-memory={not bench.slip.can_inspect(check)}
     role="group"
     aria-label={words.question}
     tabindex="-1"

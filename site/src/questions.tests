@@ -70,3 +70,13 @@ test "a double click ticks one box" {
   tab.double_click(css("b", text: "On a cool bench"))
   expect ticked(tab) == ["On a cool bench"]
 }
+
+test "a cleared answer leaves a reminder, which counts for nothing until it's ticked again" {
+  tab = open_tab("/")
+  answer(tab, ["On a cool bench", "Late", "Thick and ridged"])
+  change_to(tab, "On time")
+  expect tab.texts(css("button:has(.reminder) b")) == ["Thick and ridged"]
+  expect tab.texts(css(".tally")) == ["6 of 10 left"]
+  answer(tab, ["Lumpy"])
+  expect tab.count(css(".reminder")) == 0
+}

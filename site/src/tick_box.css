@@ -26,6 +26,9 @@ button[aria-pressed="true"] {
 b { font-size: 1rem }
 small { display: block; margin-top: 0.15rem; color: var(--print-faint); font-size: 0.87rem; line-height: 1.2 }
 
+.reminder { display: block; margin-top: 0.2rem; color: var(--blue-pen); font-size: 0.87rem }
+button:has(.reminder) { border: 1px dashed var(--blue-pen) }
+
 .box {
   position: relative;
   width: 1.1rem;

@@ -5,6 +5,7 @@ import ./evidence { Answer }
 // and so clear answers or call for the strip to be broken.
 pub view TickBox(answer: Answer) {
   live is_ticked = bench.slip.answers.has(answer)
+  live was_ticked = not @is_ticked and bench.slip.last_ticked(answer.check()) == answer
 
   <button
     class="plain"
@@ -21,6 +22,7 @@ pub view TickBox(answer: Answer) {
     <span class="words">
       <b>{answer.label()}</b>
       if answer is :saw(sign) { <small>{sign.detail}</small> }
+      if @was_ticked { <i class="reminder">"ticked before"</i> }
     </span>
   </button>
 }
