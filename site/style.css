@@ -23,9 +23,26 @@
   --radius: 3px;
 }
 
-body {
+/* The drawings take their colors from the kind of chocolate. */
+.chocolate-dark { --cocoa: #512c1c; --cocoa-deep: #2e160d; --cocoa-shine: #fff0e040; --bloom: #d9c9b8 }
+.chocolate-milk { --cocoa: #8d5632; --cocoa-deep: #60361c; --cocoa-shine: #fff0e04d; --bloom: #ead9c4 }
+.chocolate-white { --cocoa: #dfc68e; --cocoa-deep: #b3965a; --cocoa-shine: #ffffff80; --bloom: #fffcf2 }
+
+html {
   background: radial-gradient(120% 50rem at 50% 0, #4d2c1d, transparent) no-repeat var(--bench);
-  color: var(--print);
+}
+
+body {
+  background: none;
+}
+
+button:not(.plain, .primary) {
+  border: 1px solid var(--print-faint);
+  background: var(--paper-bright);
+}
+
+dialog {
+  background: var(--paper);
 }
 
 h1, h2, h3, h4, p, ol, ul, figure {

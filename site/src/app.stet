@@ -10,7 +10,7 @@ import ./report { Report }
 const config = site.Config { base: "./" }
 
 view Page() {
-  <main id="slip" class="light">
+  <main id="slip" class="light chocolate-{bench.chocolate.name}">
     <header>
       <hgroup>
         <p class="caption">"Tempering room · Inspection slip"</p>

@@ -80,3 +80,12 @@ test "a cleared answer leaves a reminder, which counts for nothing until it's ti
   answer(tab, ["Lumpy"])
   expect tab.count(css(".reminder")) == 0
 }
+
+test "each tick box has its own picture" {
+  tab = open_tab("/")
+  pass_over(tab, 4)
+  expect tab.texts(css("button:has(.mark-streaks) b")) == ["Pale streaks"]
+  expect tab.texts(css("button:has(.mark-specks) b")) == ["Dark specks"]
+  pass_over(tab, 4)
+  expect tab.count(css(".swatch svg")) == 33 and tab.count(css(`.swatch path[d=""]`)) == 0
+}

@@ -29,6 +29,8 @@ small { display: block; margin-top: 0.15rem; color: var(--print-faint); font-siz
 .reminder { display: block; margin-top: 0.2rem; color: var(--blue-pen); font-size: 0.87rem }
 button:has(.reminder) { border: 1px dashed var(--blue-pen) }
 
+.swatch { grid-column: 1 / -1; margin-bottom: 0.15rem }
+
 .box {
   position: relative;
   width: 1.1rem;
@@ -56,4 +58,9 @@ button:has(.reminder) { border: 1px dashed var(--blue-pen) }
 
 @keyframes tick {
   from { stroke-dashoffset: 1 }
+}
+
+@media screen and (width < 44rem) {
+  button { grid-template-columns: auto 1fr auto; align-items: center; min-height: 2.75rem; column-gap: 0.7rem; align-content: center }
+  .swatch { grid-column: auto; order: 1; display: grid; justify-items: end; width: 5.5rem; margin: 0 }
 }

@@ -1,5 +1,6 @@
 import ./bench
 import ./evidence { Answer }
+import ./swatch { Swatch }
 
 // This is a button and not a radio button, whose arrow keys would tick each box that they passed,
 // and so clear answers or call for the strip to be broken.
@@ -12,6 +13,7 @@ pub view TickBox(answer: Answer) {
     aria-pressed={@is_ticked}
     on.click={tick_and_move_on(answer, event.click_count)}
   >
+    if answer is :saw(sign) { <Swatch sign={sign} class="swatch"/> }
     <span class="box">
       if @is_ticked {
         <svg viewBox="0 0 24 24" aria-hidden="true">

@@ -34,7 +34,7 @@ table method(check: Check) -> Str {
   :shine => "Tilt it under a lamp. If it's still wet, tick Can't tell."
   :marks => "Look closely at the top, from end to end."
   :touch => "Rest a dry fingertip on one corner for two seconds."
-  :rub   => "Rub the top in small circles. This spoils the surface."
+  :rub   => "Rub the top, and go by feel. This spoils the surface."
   :snap  => "Peel it off the paper, and break it beside your ear."
   :melt  => "Let a piece melt on your tongue, without chewing."
 }
