@@ -57,6 +57,7 @@ aside { border-left: 4px double var(--red-pen) }
 /* With no room at the side, the margin runs along the foot of the window. */
 @media screen and (width < 60rem) {
   .sheet { display: block }
+  .specimen { display: none }
   aside { border-left: 0; border-top: 4px double var(--red-pen); background: var(--paper) }
   .pinned { padding: 0.4rem var(--gutter) 0.6rem }
 }

@@ -6,6 +6,7 @@ import ./margin { Margin }
 import ./particulars { Particulars }
 import ./questions { Questions }
 import ./report { Report }
+import ./specimen { Specimen }
 
 const config = site.Config { base: "./" }
 
@@ -30,7 +31,12 @@ view Page() {
         <Questions/>
         if bench.asking is none { <Report/> }
       </div>
-      <aside><div class="pinned"><Margin/></div></aside>
+      <aside>
+        <div class="pinned">
+          <Specimen class="specimen"/>
+          <Margin/>
+        </div>
+      </aside>
     </div>
     <dialog.ConfirmDialog/>
   </main>
