@@ -1,6 +1,7 @@
 // The foot of a finished slip.
 import ./bench
 import ./causes { Cause }
+import ./curve { Curve }
 import ./finding { Finding, Outlook, against, conclude, worth_another_try }
 import ./fresh_strip { FreshStripButton }
 import ./remedies
@@ -20,6 +21,7 @@ pub view Report() {
     for cause in @found.causes {
       <Remedy cause={cause} is_alone={@found.is_exact and @found.causes.size == 1}/>
     }
+    if @found.outlook == :yes { <Curve chocolate={bench.chocolate}/> }
     <footer>
       <FreshStripButton label="Test a fresh strip" class="primary"/>
     </footer>

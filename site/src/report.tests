@@ -11,7 +11,7 @@ test "a dull, streaked strip is short of seed, and is never rubbed or broken" {
   tab.click("Milk")
   answer(tab, ["On a cool bench", "Late", "Thin and level", "Dull all over", "Pale streaks"])
   expect verdict(tab) == ["Too little seed", "Yes"]
-  expect tab.texts(css("#finding li")) == [
+  expect tab.texts(css("article li")) == [
     "Bring the bowl to 29–30 °C (84–86 °F).",
     "Stir in finely grated tempered chocolate, about 10 g for every 500 g.",
     "Keep stirring until it's smooth, and then dip a fresh strip.",
@@ -33,6 +33,7 @@ test "a bowl with water in it can't be tempered again" {
   expect verdict(tab).is_empty()
   answer(tab, ["Gritty"])
   expect verdict(tab) == ["Moisture in the bowl", "No"]
+  expect not tab.is_visible(css(".curve"))
   expect tab.texts(css(".prospects"))
     == ["It won't temper again, but it makes a good ganache or sauce."]
 }
@@ -44,7 +45,7 @@ test "when several causes remain, each is shown with its remedy" {
   expect verdict(tab) == ["2 causes remain", "Not certain"]
   expect tab.texts(css("#finding h4")) == ["Overheating", "Stray fat or oil"]
   expect tab.texts(css(".ringed")) == ["Overheating", "Stray fat or oil"]
-  expect tab.texts(css("#finding li:first-child"))
+  expect tab.texts(css("article li:first-child"))
     == ["Take the bowl off the heat.", "Add no more seed, since it would be wasted."]
   expect tab.texts(css(".doubts"))
     == ["On a fresh strip, you could narrow it down by: the snap, the melt."]
@@ -78,4 +79,17 @@ test "changing an answer withdraws the finding" {
   expect verdict(tab) == ["Overheating", "Yes"]
   change_to(tab, "Late")
   expect verdict(tab).is_empty() and tab.count(css(".ringed")) == 0
+}
+
+test "the remedy and the tempering curve follow the kind of chocolate" {
+  tab = open_tab("/")
+  answer(tab, ["On a cool bench", "Very late", "Pale streaks"])
+  expect tab.texts(css(".curve b")) == ["45–50 °C", "27–28 °C", "31–32 °C"]
+  expect tab.texts(css(".curve small")) == ["113–122 °F", "81–82 °F", "88–90 °F"]
+  expect tab.attribute(css(".curve .line"), "d")
+    == "M0 3H150C200 3 200 69 250 69H350C400 69 400 57 450 57H600"
+  tab.click("White")
+  expect tab.texts(css(".curve b")) == ["40–43 °C", "25–26 °C", "28–29 °C"]
+  expect tab.has_text(css("article"), "down to 25–26 °C (77–79 °F)")
+  expect tab.has_text(css("article"), "Warm it gently to 28–29 °C (82–84 °F)")
 }
