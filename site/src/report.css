@@ -54,7 +54,7 @@ article header { grid-column: 1 / -1 }
 ol { padding-left: 1.2rem }
 li::marker { font: 700 0.95rem var(--font-label) }
 .against { color: var(--red-pen); font: 0.85rem/1.6 var(--font-typed) }
-.lost { color: var(--red-pen) }
+.lost, .caution { color: var(--red-pen) }
 
 footer {
   display: flex;

@@ -51,13 +51,21 @@ view Headline(found: Finding) {
       <p>{remedies.explanation(cause)}</p>
     } else {
       <h3>"{found.causes.size} causes remain"</h3>
-      <p>
-        "They run from the least trouble to the most. Begin with the first, "
-        "and go on only if a fresh strip is no better."
-      </p>
+      <p class="approach">{approach(found.outlook)}</p>
       <Doubts/>
     }
+    if bench.slip.answers.has(:saw(:fridge)) and found.outlook != :no {
+      <p class="caution">
+        "A fridge can flatter a strip, so set one on the bench before you use the bowl."
+      </p>
+    }
   </hgroup>
+}
+
+// How to go on when several causes remain.
+table approach(outlook: Outlook) -> Str {
+  :no  => "Whichever it is, this bowl won't temper. Taste it before you cook with it."
+  else => "The easiest to put right comes first. Begin there, and go on only if a fresh strip is no better."
 }
 
 view Doubts() {

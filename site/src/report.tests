@@ -93,3 +93,23 @@ test "the remedy and the tempering curve follow the kind of chocolate" {
   expect tab.has_text(css("article"), "down to 25–26 °C (77–79 °F)")
   expect tab.has_text(css("article"), "Warm it gently to 28–29 °C (82–84 °F)")
 }
+
+test "a strip that passes after the fridge comes with a caution" {
+  tab = open_tab("/")
+  sound = [
+    "Thin and level", "Even shine", "One even colour", "Dry and hard", "Smooth", "Sharp snap",
+  ]
+  for (place, cautions) in [("Fridge or damp air", 1), ("Somewhere warm", 0)] {
+    change_to(tab, place)
+    answer(tab, sound)
+    expect verdict(tab) == ["Nothing wrong", "No need"] and tab.count(css(".caution")) == cautions
+  }
+}
+
+test "if every cause that remains ruins the bowl, she isn't sent to try them in turn" {
+  tab = open_tab("/")
+  answer(tab, ["On a cool bench", "Late", "Thick and ridged", "Dull all over", "Dark specks"])
+  answer(tab, ["Dry and hard", "Rough", "Can't tell"])
+  expect verdict(tab) == ["2 causes remain", "No"]
+  expect tab.has_text(css(".approach"), "this bowl won't temper")
+}
