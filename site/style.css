@@ -72,3 +72,7 @@ h1, h2, h3, h4, p, ol, ul, figure {
 @media (prefers-reduced-motion: reduce) {
   * { animation: none !important; transition: none !important }
 }
+
+@media print {
+  :root { --paper: white; --font-size: 12px; font-size: 12px; background: none; print-color-adjust: exact }
+}

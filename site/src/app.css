@@ -69,3 +69,8 @@ aside { border-left: 4px double var(--red-pen) }
 @media screen and (width < 44rem) {
   main { --gutter: 1rem; width: calc(100% - 0.75rem); margin-block: 1rem }
 }
+
+@media print {
+  main { --gutter: 1rem; width: 100%; margin: 0; border: 1px solid var(--print); box-shadow: none }
+  main::before, main::after, .counterfoil :global(button) { display: none }
+}

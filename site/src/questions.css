@@ -79,3 +79,11 @@ h3 { font-size: 1.25rem; line-height: 1.3 }
   .check { grid-template: "numeral words" "signs signs" "unsure unsure" / auto 1fr; row-gap: 0.5rem }
   .signs { grid-auto-flow: row }
 }
+
+/* On paper each check takes one line, so that a slip fits on a sheet. */
+@media print {
+  .check { display: flex; align-items: center; padding-block: 0.45rem }
+  hgroup { flex: 1 }
+  h3 { font-size: 1.05rem }
+  .method, :is(.signs, .unsure):not(:has(:global([aria-pressed="true"]))) { display: none }
+}

@@ -68,3 +68,9 @@ footer {
   article { grid-template-columns: 1fr; gap: 0.2rem }
   article .caption { margin-top: 0.4rem }
 }
+
+@media print {
+  footer { display: none }
+  .summary, article { padding-block: 0.7rem; break-inside: avoid }
+  .stamp { animation: none }
+}

@@ -1,4 +1,5 @@
 // The foot of a finished slip.
+import icons { Icon }
 import ./bench
 import ./causes { Cause }
 import ./curve { Curve }
@@ -24,6 +25,7 @@ pub view Report() {
     if @found.outlook == :yes { <Curve chocolate={bench.chocolate}/> }
     <footer>
       <FreshStripButton label="Test a fresh strip" class="primary"/>
+      <button on.click={Window.print()}><Icon name={icons.printer}/>"Print this slip"</button>
     </footer>
   </section>
 }

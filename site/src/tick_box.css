@@ -64,3 +64,8 @@ button:has(.reminder) { border: 1px dashed var(--blue-pen) }
   button { grid-template-columns: auto 1fr auto; align-items: center; min-height: 2.75rem; column-gap: 0.7rem; align-content: center }
   .swatch { grid-column: auto; order: 1; display: grid; justify-items: end; width: 5.5rem; margin: 0 }
 }
+
+@media print {
+  button[aria-pressed="false"], .swatch, small { display: none }
+  button[aria-pressed="true"] { width: 12rem; padding: 0; border: 0; background: none }
+}

@@ -1,0 +1,35 @@
+import test_tabs { css, open_tab }
+import ./helpers { answer, pass_over }
+
+with test_tabs
+
+test "at any width, each question comes into view clear of the margin" {
+  set_time_limit(120s)
+  tab = open_tab("/")
+  tab.resize(each(340, 720, 1280), 740)
+  tab.set_reduced_motion(true)
+  for _ in 0..8 {
+    pass_over(tab, 1)
+    question = tab.bounding_box(css(".asking"))
+    expect question.y >= 0.0 and question.y + question.height <= 740.0
+    expect not question.overlaps(tab.bounding_box(css("aside")))
+  }
+
+  pass_over(tab, 1)
+  expect not tab.overflows_horizontally(css("html"))
+}
+
+test "a printed slip has just the ticked boxes, the margin and the finding" {
+  set_time_limit(120s)
+  tab = open_tab("/")
+  answer(tab, ["Can't tell", "Very late", "Even shine", "Pale streaks"])
+  tab.click("Print this slip")
+  tab.set_printing(true)
+  expect tab.texts(css("button")) == ["Can't tell", "Very late", "Even shine", "Pale streaks"]
+  expect tab.texts(css("#finding h3, .ringed")) == ["Overheating", "Overheating"]
+}
+
+test "random use never breaks the page" {
+  set_time_limit(120s)
+  open_tab("/").run_random_steps(150)
+}
