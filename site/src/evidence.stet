@@ -64,7 +64,7 @@ pub fn reason_to_skip(check: Check, answers: [Answer]) -> Skip? {
 
   causes = standing(answers)
 
-  // A bowl is never written off untasted, even if only one cause is left.
+  // She is asked to taste before a bowl is written off, even if only one cause is left.
   if check == :melt and causes.any(cause => not cause.can_retemper) { return none }
   if tells_apart(check, causes) { none } else { :no_difference }
 }
@@ -85,7 +85,7 @@ fn is_after(check: Check, answers: [Answer]) -> Bool {
 }
 
 // Throwing away a good bowl is the costliest mistake that the key could lead to.
-pub proof fn never_written_off_untasted(answers: [Answer], cause: Cause) {
+pub proof fn never_written_off_without_the_melt(answers: [Answer], cause: Cause) {
   require next_check(answers) is none and standing(answers).has(cause) and not cause.can_retemper
   claim any answer in answers { answer.check() == :melt }
   claim not answers.has(:saw(:creamy)) and not answers.has(:saw(:instant))
