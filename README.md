@@ -23,9 +23,9 @@ the right words, is only tested.
 
 1. **You're never asked to inspect a surface after being told to rub or break it.** If you go back,
    the earlier checks are asked from memory. *Proved:* answers are only taken in the order of the
-   checks, and once the rub, the snap or the melt has been shown, no run of ticks makes an earlier
-   check fit for inspection again. *Tested:* the wording, that this outlasts a reload, and that
-   nothing is asked from memory the first time through.
+   checks, and once the rub, the snap or the melt has been shown, every earlier check says "From
+   memory only" in place of its instruction, whatever is ticked next. *Tested:* that this outlasts a
+   reload, and that nothing is asked from memory the first time through.
 2. **"Can't tell" eliminates nothing.** *Proved,* and so is this: a cause stands exactly when the
    key says that it can show every sign that's ticked.
 3. **If several causes remain, the slip shows them all.** *Proved:* while any cause stands, the

@@ -45,6 +45,10 @@ test "once she's told to rub, break or taste, nothing on the slip asks her to lo
   from_memory = "From memory only: the strip is past this check."
   expect asked(tab) == ["How did it take the light?", from_memory]
   expect tab.texts(css(".method")) == [from_memory, from_memory, from_memory, from_memory]
+  pass_over(tab, 1)
+  expect asked(tab) == ["Were there any marks on it?", from_memory]
+  pass_over(tab, 1)
+  expect asked(tab) == ["How did it feel to the first touch?", from_memory]
 }
 
 test "a check that's passed over says why" {

@@ -16,6 +16,7 @@ test "a dull, streaked strip is short of seed, and is never rubbed or broken" {
     "Stir in finely grated tempered chocolate, about 10 g for every 500 g.",
     "Keep stirring until it's smooth, and then dip a fresh strip.",
   ]
+  expect tab.has_text(css(".summary"), "some good crystals, but too few")
   expect asked(tab).is_empty() and tab.count(css(".closed")) == 4
   expect tab.is_focused(css("#finding"))
 }
@@ -56,6 +57,23 @@ test "if she can't tell anything, all ten are shown" {
   pass_over(tab, 9)
   expect verdict(tab) == ["10 causes remain", "Not certain"]
   expect tab.texts(css("#finding h4")) == tab.texts(css(".cause"))
+
+  // For each cause in turn, these are a phrase of its explanation and one of its remedy.
+  phrases: List<(Text, Text)> = [
+    ("is in temper", "Hold it at 31–32 °C"),
+    ("cooled too slowly", "somewhere at 18–20 °C"),
+    ("Damp settled", "keep this strip out"),
+    ("warm and cool pockets", "reads 31–32 °C"),
+    ("too many crystals", "no more than 31–32 °C"),
+    ("too few to lead", "bowl to 31–32 °C"),
+    ("crystals melted away", "down to 27–28 °C"),
+    ("compound coating", "free of grease"),
+    ("drop of water", "bone dry"),
+    ("hot enough to burn", "gently to 45–50 °C"),
+  ]
+  for i, text in tab.texts(css("article")) {
+    expect text.contains(phrases[i].0) and text.contains(phrases[i].1)
+  }
 }
 
 test "answers that disagree get the nearest causes, and what counts against each" {

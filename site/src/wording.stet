@@ -2,16 +2,17 @@
 import ./checks { Check }
 import ./slip { Slip }
 
+const from_memory = "From memory only: the strip is past this check."
+
 pub data Wording { question: Str, method: Str }
 
 pub fn wording(slip: Slip, check: Check) -> Wording {
+  claim (result.method == from_memory) == not slip.can_inspect(check)
+
   if slip.can_inspect(check) {
     Wording { question: question(check), method: method(check) }
   } else {
-    Wording {
-      question: question_from_memory(check),
-      method: "From memory only: the strip is past this check.",
-    }
+    Wording { question: question_from_memory(check), method: from_memory }
   }
 }
 
