@@ -55,6 +55,18 @@ test "a saved slip that breaks the rules isn't believed" {
   expect ticked(tab).is_empty()
 }
 
+test "a saved slip that now has a further check to ask is kept, and that check wears the strip" {
+  tab = open_tab("/")
+  pass_over(tab, 6)
+  text = tab.stored(:local, "test-strip-key") else panic("nothing was saved")
+  expect text.contains(`"wear":"rubbed"`)
+  tab.store(:local, "test-strip-key", text.replace("rubbed", "intact"))
+  tab.reload()
+  expect ticked(tab).size == 6 and asked(tab).first() == "How does it feel when rubbed?"
+  change_to(tab, "Thin and level")
+  expect asked(tab).last() == "From memory only: the strip is past this check."
+}
+
 test "the slip still works when nothing can be saved" {
   tab = open_tab("/")
   tab.set_storage_full(true)

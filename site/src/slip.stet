@@ -4,11 +4,10 @@ import ./checks { Check, Wear }
 import ./evidence { Answer, next_check }
 
 // Changing an answer can take the slip back to an early check, but it can't mend the strip. So
-// `wear` is kept apart from the answers. It's the worst that the slip has ever asked for, whether
-// or not that check was then answered.
+// the wear is kept apart from the answers.
 pub type Slip {
   pub readonly answers: List<Answer>,
-  pub readonly wear: Wear,
+  wear_at_last_tick: Wear,
   // For each check, the last answer that it had, even if that has since been cleared.
   remembered: List<Answer>,
 }
@@ -19,21 +18,33 @@ pub type Slip {
       @answers[earlier].check().number() < @answers[later].check().number()
     }
   }
-  // The wear covers every check that's on show, including the one that's being asked.
-  claim every answer in @answers { answer.check().leaves.rank <= @wear.rank }
-  claim if next_check(@answers) is some(check) { check.leaves.rank <= @wear.rank }
+  claim every answer in @answers { answer.check().leaves.rank <= @wear_at_last_tick.rank }
 
-pub Slip is Json
+pub Slip is Json { wear_at_last_tick as "wear" }
 
 pub fn Slip.new() -> Slip {
-  claim result.answers.is_empty() and result.wear == :intact
+  claim result.answers.is_empty() and result.wear() == :intact
 
-  Slip { answers: [], wear: :intact, remembered: [] }
+  Slip { answers: [], wear_at_last_tick: :intact, remembered: [] }
 }
 
 // Whether a check is on show, because it has been answered or is being asked.
 pub fn Slip.is_open(self, check: Check) -> Bool {
   next_check(@answers) == check or @answers.any(answer => answer.check() == check)
+}
+
+// The worst that the slip has ever asked for, whether or not that check was then answered. A slip
+// that was saved under another version of the key may ask for more now than it did then.
+pub fn Slip.wear(self) -> Wear {
+  claim every check: Check {
+    if @is_open(check) { check.leaves.rank <= result.rank }
+  }
+
+  wear_after_asking(next_check(@answers), @wear_at_last_tick)
+}
+
+fn wear_after_asking(check: Check?, so_far: Wear) -> Wear {
+  if check is some(asked) and asked.leaves.rank > so_far.rank { asked.leaves } else { so_far }
 }
 
 // Ticks a box. If that changes an answer, the answers after it are cleared.
@@ -49,16 +60,15 @@ pub fn Slip.tick(edit self, answer: Answer) {
     if earlier.check().number() < answer.check().number() { @answers.has(earlier) }
   }
 
-  claim @wear.rank >= old @wear.rank
+  claim @wear().rank >= old @wear().rank
 
   check = answer.check()
   if not @is_open(check) or @answers.has(answer) { return }
 
   answers = @answers_before(check) + [answer]
-  asked_for = next_check(answers)?.leaves else Wear.intact
   self = Slip {
     answers,
-    wear: if asked_for.rank > @wear.rank { asked_for } else { @wear },
+    wear_at_last_tick: wear_after_asking(next_check(answers), @wear()),
     remembered: @remembered.filter(other => other.check() != check) + [answer],
   }
 }
@@ -73,7 +83,7 @@ pub fn Slip.last_ticked(self, check: Check) -> Answer? {
 }
 
 // Whether the strip is still fit for a check. If it isn't, the check is asked from memory.
-pub fn Slip.can_inspect(self, check: Check) -> Bool { @wear.rank <= check.leaves.rank }
+pub fn Slip.can_inspect(self, check: Check) -> Bool { @wear().rank <= check.leaves.rank }
 
 // Once she has been told to rub, break or taste the strip, no run of ticks and changes leads to her
 // being asked to inspect its surface.
@@ -85,11 +95,11 @@ pub proof fn spoiled_surface_is_never_inspected(slip: Slip, told: Check, ticks: 
 }
 
 fn after_ticks(take slip: Slip, ticks: [Answer]) -> Slip {
-  claim result.wear.rank >= slip.wear.rank
+  claim result.wear().rank >= slip.wear().rank
 
   var later = copy slip
   for answer in ticks {
-    invariant later.wear.rank >= slip.wear.rank
+    invariant later.wear().rank >= slip.wear().rank
 
     later.tick(answer)
   }

@@ -7,10 +7,10 @@ pub view Specimen(...figure) {
   live signs =
     bench.slip.answers.filter_map(answer => if answer is :saw(sign) { some(sign) } else { none })
 
-  <figure class="wear-{bench.slip.wear.name}" ...>
+  <figure class="wear-{bench.slip.wear().name}" ...>
     <svg viewBox="-26 -9 156 54" aria-hidden="true">
       <path class="paper" d="M-24-5l151-2 1 49-153 1 3-9-3-7 3-10-2-8 2-7z"/>
-      if bench.slip.wear is :intact | :rubbed {
+      if bench.slip.wear() is :intact | :rubbed {
         <Surface signs={@signs}/>
       } else {
         <g class="half left"><Surface signs={@signs}/></g>
@@ -19,7 +19,7 @@ pub view Specimen(...figure) {
     </svg>
     <figcaption>
       <span class="caption">"Your strip"</span>
-      <i class="condition">{condition(bench.slip.wear)}</i>
+      <i class="condition">{condition(bench.slip.wear())}</i>
     </figcaption>
   </figure>
 }
