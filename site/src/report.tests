@@ -112,7 +112,39 @@ test "the remedy and the tempering curve follow the kind of chocolate" {
   expect tab.has_text(css("article"), "Warm it gently to 28–29 °C (82–84 °F)")
 }
 
-test "a strip that passes after the fridge comes with a caution" {
+test "a chilled strip that's firm may still be short of crystals, and the melt decides" {
+  tab = open_tab("/")
+  answer(tab, ["Fridge or damp air", "Thin and level", "Dull all over", "Pale streaks"])
+  answer(tab, ["Dry and hard"])
+  expect tab.texts(css(".standing")) == ["Over-crystallised", "Too little seed", "Overheating"]
+  expect asked(tab).first() == "How does it feel when rubbed?"
+  answer(tab, ["Smooth", "Sharp snap", "Gone at once"])
+  expect verdict(tab) == ["2 causes remain", "Yes"]
+  expect tab.texts(css("#finding h4")) == ["Too little seed", "Overheating"]
+  expect tab.count(css(".against")) == 0
+  change_to(tab, "Slow and creamy")
+  expect verdict(tab) == ["Over-crystallised", "Yes"]
+  expect tab.texts(css("#cause-overheated small")) == ["No. 9: Slow and creamy"]
+}
+
+test "a chilled strip that's hard and then greasy isn't put down to fat alone" {
+  tab = open_tab("/")
+  answer(tab, ["Fridge or damp air", "Thin and level", "Dull all over", "One even colour"])
+  answer(tab, ["Dry and hard", "Greasy", "Soft break", "Can't tell"])
+  expect verdict(tab) == ["3 causes remain", "Not certain"]
+  expect tab.texts(css("#finding h4")) == ["Too little seed", "Overheating", "Stray fat or oil"]
+}
+
+test "a hard strip that isn't known to be chilled has enough crystals" {
+  tab = open_tab("/")
+  place = each("On a cool bench", "Somewhere warm", "Can't tell")
+  answer(tab, [place])
+  if place != "Somewhere warm" { pass_over(tab, 1) }
+  answer(tab, ["Thin and level", "Dull all over", "Pale streaks", "Dry and hard"])
+  expect verdict(tab) == ["Over-crystallised", "Yes"]
+}
+
+test "a strip from the fridge only passes once it has melted well, and comes with a caution" {
   tab = open_tab("/")
   sound = [
     "Thin and level", "Even shine", "One even colour", "Dry and hard", "Smooth", "Sharp snap",
@@ -120,6 +152,7 @@ test "a strip that passes after the fridge comes with a caution" {
   for (place, cautions) in [("Fridge or damp air", 1), ("Somewhere warm", 0)] {
     change_to(tab, place)
     answer(tab, sound)
+    if place == "Fridge or damp air" { answer(tab, ["Slow and creamy"]) }
     expect verdict(tab) == ["Nothing wrong", "No need"] and tab.count(css(".caution")) == cautions
   }
 }
