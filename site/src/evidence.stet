@@ -69,6 +69,22 @@ pub fn reason_to_skip(check: Check, answers: [Answer]) -> Skip? {
   if tells_apart(check, causes) { none } else { :no_difference }
 }
 
+// Whether a check is needed goes by the same rule as the margin. It helps if some answer to it
+// would rule through one standing cause and leave another.
+pub proof fn skipped_just_when_no_help(answers: [Answer], check: Check) {
+  require check != :time
+
+  spec left = standing(answers)
+  spec would_help = any sign: Sign {
+    sign.check == check
+      and any cause in left { Answer.saw(sign).rules_out(cause) }
+      and any cause in left { not Answer.saw(sign).rules_out(cause) }
+  }
+
+  spec must_taste = check == :melt and any cause in left { not cause.can_retemper }
+  claim (reason_to_skip(check, answers) is none) == (would_help or must_taste)
+}
+
 // The check to make next, or none if the slip is finished.
 pub fn next_check(answers: [Answer]) -> Check? {
   claim if result is some(check) {

@@ -1,7 +1,7 @@
 // What a finished slip concludes.
 import ./causes { Cause }
 import ./checks { Check }
-import ./evidence { Answer, standing }
+import ./evidence { Answer, ruled_out_by, standing }
 import ./key { tells_apart }
 
 // Whether the chocolate can be tempered again.
@@ -60,4 +60,16 @@ pub fn against(cause: Cause, answers: [Answer]) -> List<Answer> {
 pub fn worth_another_try(answers: [Answer]) -> List<Check> {
   causes = standing(answers)
   Check.all.filter(check => answers.has(:cant_tell(check)) and tells_apart(check, causes))
+}
+
+// Cold makes any chocolate firm. So a chilled strip's firmness is never held against a cause that
+// leaves chocolate soft, and it takes some other answer to rule one out.
+pub proof fn cold_never_clears_soft_chocolate(answers: [Answer], cause: Cause) {
+  require answers.has(:saw(:fridge)) and cause is :under_seeded | :overheated | :stray_fat
+  claim every answer in against(cause, answers) {
+    answer is not :saw(:hard | :smooth | :sharp_snap)
+  }
+
+  claim if ruled_out_by(answers, cause) is some(answer) { against(cause, answers).has(answer) }
+  claim if against(cause, answers).is_empty() { conclude(answers).causes.has(cause) }
 }
