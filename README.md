@@ -37,6 +37,12 @@ the right words, is only tested.
 6. **A good bowl isn't lightly written off, nor a bad one passed.** *Proved:* a slip can't end with
    a ruinous cause standing unless the melt was asked, nor if the piece melted cleanly. "Nothing
    wrong" never stands beside a ticked defect.
+7. **A chilled strip tells less,** since cold makes any chocolate firm. When "Fridge or damp air" is
+   ticked, "Dry and hard", "Smooth" and "Sharp snap" rule out none of Too little seed, Overheating
+   and Stray fat or oil, so the slip may need more checks. After any other answer to the first
+   question, including "Can't tell", they count as usual. *Proved:* on a chilled strip those answers
+   are never held against those causes, and each is in the finding unless another answer rules it
+   out. *Tested:* that a hard strip counts as usual when it isn't known to be chilled.
 
 It's only tested that each cause can be the sole finding, which checks are skipped, which causes
 come nearest when none fits, and the remedies, temperatures, drawings, saving and layout.
@@ -51,6 +57,9 @@ fault at a time. If your chocolate's packet gives other temperatures, go by thos
 - The strip counts as rubbed or broken as soon as that instruction is shown. The furthest check that
   you reached can be made again, but none before it that it would have spoiled.
 - A cleared answer is marked "ticked before", as the evidence may be gone. That rules nothing out.
+- A saved slip keeps its ticks, and is judged by today's key. So it may go on to a further check, or
+  mark an earlier one "Not asked".
+- The checks that are suggested for a fresh strip suppose that it will set on the bench.
 - If the answers rule out every cause, the slip says so. It shows the nearest, and what's against each.
 
 ## The code

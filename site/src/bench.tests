@@ -1,4 +1,4 @@
-import test_tabs { css, open_tab, wait }
+import test_tabs { BrowserTab, css, open_tab, wait }
 import ./helpers { answer, asked, change_to, pass_over, ticked }
 
 with test_tabs
@@ -65,6 +65,28 @@ test "a saved slip that now has a further check to ask is kept, and that check w
   expect ticked(tab).size == 6 and asked(tab).first() == "How does it feel when rubbed?"
   change_to(tab, "Thin and level")
   expect asked(tab).last() == "From memory only: the strip is past this check."
+}
+
+// Opens a slip as the page saved it before the key allowed for the cold.
+fn open_saved(signs: [Str], wear: Str) -> BrowserTab {
+  answers = signs.map(sign => json.fill(`{"saw":?}`, sign)).join(",")
+  text = `{"slip":{"answers":[ANSWERS],"wear":"WEAR","remembered":[ANSWERS]}}`
+  tab = open_tab("/")
+  tab.store(:local, "test-strip-key", text.replace("ANSWERS", answers).replace("WEAR", wear))
+  tab.reload()
+  tab
+}
+
+test "a chilled slip that was saved as finished goes on to the rub" {
+  tab = open_saved(["fridge", "level", "dull", "streaks", "hard"], "intact")
+  expect ticked(tab).size == 5 and asked(tab).first() == "How does it feel when rubbed?"
+  expect tab.count(css(".from-memory")) == 5 and tab.texts(css(".condition")) == ["surface spoiled"]
+}
+
+test "a chilled slip that was saved without a check that's now needed says that it wasn't asked" {
+  tab = open_saved(["fridge", "level", "dull", "blotches", "hard", "smooth", "instant"], "tasted")
+  expect tab.texts(css("#check-snap em")) == ["Not asked"]
+  expect tab.texts(css(".ringed")) == ["Too little seed", "Overheating"]
 }
 
 test "the slip still works when nothing can be saved" {

@@ -22,19 +22,24 @@ pub fn Answer.label(self) -> Str {
 
 pub fn Answer.citation(self) -> Text { "No. {@check().number()}: {@label()}" }
 
-pub fn Answer.rules_out(self, cause: Cause) -> Bool {
-  self is :saw(sign) and not can_show(cause, sign)
+pub fn is_chilled(answers: [Answer]) -> Bool { answers.has(:saw(:fridge)) }
+
+// What an answer rules out depends on the slip's other answers, which say where the strip set.
+pub fn Answer.rules_out(self, cause: Cause, answers: [Answer]) -> Bool {
+  self is :saw(sign) and not can_show(cause, sign, is_chilled(answers))
 }
 
 // The causes that no answer has ruled out.
 pub fn standing(answers: [Answer]) -> List<Cause> {
   claim every cause: Cause {
     result.has(cause) == every answer in answers {
-      if answer is :saw(sign) { can_show(cause, sign) }
+      if answer is :saw(sign) {
+        can_show(cause, sign, is_chilled: answers.has(:saw(:fridge)))
+      }
     }
   }
 
-  Cause.all.filter(cause => not answers.any(answer => answer.rules_out(cause)))
+  Cause.all.filter(cause => not answers.any(answer => answer.rules_out(cause, answers)))
 }
 
 pub proof fn cant_tell_eliminates_nothing(answers: [Answer], check: Check, after: [Answer]) {
@@ -46,7 +51,7 @@ pub proof fn cant_tell_eliminates_nothing(answers: [Answer], check: Check, after
 pub fn ruled_out_by(answers: [Answer], cause: Cause) -> Answer? {
   claim (result is none) == standing(answers).has(cause)
 
-  answers.first_where(answer => answer.rules_out(cause))
+  answers.first_where(answer => answer.rules_out(cause, answers))
 }
 
 // Why the slip passes over a check.
@@ -66,7 +71,7 @@ pub fn reason_to_skip(check: Check, answers: [Answer]) -> Skip? {
 
   // She is asked to taste before a bowl is written off, even if only one cause is left.
   if check == :melt and causes.any(cause => not cause.can_retemper) { return none }
-  if tells_apart(check, causes) { none } else { :no_difference }
+  if tells_apart(check, causes, is_chilled(answers)) { none } else { :no_difference }
 }
 
 // Whether a check is needed goes by the same rule as the margin. It helps if some answer to it
@@ -77,8 +82,8 @@ pub proof fn skipped_just_when_no_help(answers: [Answer], check: Check) {
   spec left = standing(answers)
   spec would_help = any sign: Sign {
     sign.check == check
-      and any cause in left { Answer.saw(sign).rules_out(cause) }
-      and any cause in left { not Answer.saw(sign).rules_out(cause) }
+      and any cause in left { Answer.saw(sign).rules_out(cause, answers) }
+      and any cause in left { not Answer.saw(sign).rules_out(cause, answers) }
   }
 
   spec must_taste = check == :melt and any cause in left { not cause.can_retemper }

@@ -12,6 +12,20 @@ test "a strip that stays wet on a cool bench was overheated, or has fat in it" {
   expect ruled_out_by(answers, :under_seeded) == :saw(:very_late)
 }
 
+test "the cold excuses firmness in three causes, and nothing else" {
+  for cause in Cause.all {
+    excused = Sign.all.filter(
+      sign => can_show(cause, sign, is_chilled: true) != can_show(cause, sign, is_chilled: false)
+    )
+    match cause {
+      :under_seeded | :overheated => { expect excused == [:hard, :smooth, :sharp_snap] }
+      // Stray fat can be hard and smooth on the bench too.
+      :stray_fat => { expect excused == [:sharp_snap] }
+      else => { expect excused.is_empty() }
+    }
+  }
+}
+
 test "checks that can't part the remaining causes are passed over" {
   answers = seen([:cool_bench, :very_late])
   expect reason_to_skip(:coat, answers) == :no_difference
@@ -41,7 +55,7 @@ fn can_single_out(cause: Cause, answers: List<Answer>) -> Bool {
   check = next_check(answers) else return standing(answers) == [cause]
   Sign.all.any(sign => {
     sign.check == check
-      and can_show(cause, sign)
+      and can_show(cause, sign, is_chilled(answers))
       and can_single_out(cause, answers + [Answer.saw(sign)])
   })
 }

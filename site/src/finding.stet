@@ -43,7 +43,8 @@ fn outlook_for(causes: [Cause]) -> Outlook {
 fn nearest(answers: [Answer]) -> List<Cause> {
   last = answers.last() else return []
   overall = least_contradicted(Cause.all, answers)
-  for_last = least_contradicted(standing([last]), answers)
+  fitting_last = Cause.all.filter(cause => not last.rules_out(cause, answers))
+  for_last = least_contradicted(fitting_last, answers)
   Cause.all.filter(cause => overall.has(cause) or for_last.has(cause))
 }
 
@@ -53,13 +54,16 @@ fn least_contradicted(causes: [Cause], answers: [Answer]) -> List<Cause> {
 }
 
 pub fn against(cause: Cause, answers: [Answer]) -> List<Answer> {
-  answers.filter(answer => answer.rules_out(cause))
+  answers.filter(answer => answer.rules_out(cause, answers))
 }
 
-// The checks that she couldn't answer, and that might have narrowed the finding.
+// The checks that she couldn't answer, and that might narrow the finding on a fresh strip. She's
+// told to set that one on the bench, even if this one was chilled.
 pub fn worth_another_try(answers: [Answer]) -> List<Check> {
   causes = standing(answers)
-  Check.all.filter(check => answers.has(:cant_tell(check)) and tells_apart(check, causes))
+  Check.all.filter(
+    check => answers.has(:cant_tell(check)) and tells_apart(check, causes, is_chilled: false)
+  )
 }
 
 // Cold makes any chocolate firm. So a chilled strip's firmness is never held against a cause that

@@ -12,6 +12,28 @@ test "a burnt taste is named even when every other answer points elsewhere" {
   }
 }
 
+test "when no cause fits a chilled strip, its firmness keeps none from coming nearest" {
+  answers: List<Answer> = [
+    :saw(:fridge), :saw(:level), :saw(:dull), :saw(:streaks), :saw(:hard), :saw(:rough),
+  ]
+  expect conclude(answers).causes == [:condensation, :over_seeded, :under_seeded, :overheated]
+  expect against(:overheated, answers) == [:saw(:rough)]
+}
+
+test "the causes that best explain the last answer allow for the cold too" {
+  answers: List<Answer> = [
+    :saw(:fridge), :saw(:thick), :saw(:specks), :saw(:soft), :saw(:rough), :saw(:sharp_snap),
+  ]
+  expect conclude(answers).causes.has(each(:under_seeded, :overheated, :stray_fat))
+}
+
+test "a check that the cold would have blunted is still worth a try on a fresh strip" {
+  answers: List<Answer> = [
+    :saw(:fridge), :saw(:level), :saw(:dull), :saw(:unmarked), :cant_tell(:touch), :saw(:greasy),
+  ]
+  expect worth_another_try(answers) == [:touch]
+}
+
 test "a check is only worth another try if it could part the causes that are left" {
   answers: List<Answer> = [
     :saw(:cool_bench), :saw(:very_late), :cant_tell(:coat), :cant_tell(:melt),

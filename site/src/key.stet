@@ -3,9 +3,17 @@ import ./causes { Cause }
 import ./checks { Check }
 import ./signs { Sign }
 
+// Cold makes any chocolate firm, even one that would have stayed soft on the bench.
+pub fn can_show(cause: Cause, sign: Sign, is_chilled: Bool) -> Bool {
+  is_firmed_by_cold = is_chilled
+    and cause is :under_seeded | :overheated | :stray_fat
+    and sign is :hard | :smooth | :sharp_snap
+  is_firmed_by_cold or can_show_anywhere(cause, sign)
+}
+
 // Where kitchens differ the table says yes, since keeping a cause too long costs one more
 // question, and dropping it gives a wrong finding.
-pub table can_show(cause: Cause, sign: Sign) -> Bool {
+table can_show_anywhere(cause: Cause, sign: Sign) -> Bool {
   // Where the strip set can clear the room, but says nothing about the bowl.
   :warm_room     | :cool_bench or :fridge                    => false
   :condensation  | :cool_bench or :warm_spot                 => false
@@ -68,27 +76,33 @@ pub table can_show(cause: Cause, sign: Sign) -> Bool {
 // Whatever is wrong, every check has a true answer that leaves the real cause standing.
 claim every cause: Cause {
   every check: Check {
-    any sign: Sign { sign.check == check and can_show(cause, sign) }
+    any sign: Sign { sign.check == check and can_show_anywhere(cause, sign) }
   }
 }
 
 // No cause hides behind another: each can show something that rules the other out.
 claim every one: Cause {
   every other: Cause {
-    one == other or any sign: Sign { can_show(one, sign) and not can_show(other, sign) }
+    one == other or every is_chilled: Bool {
+      any sign: Sign {
+        can_show(one, sign, is_chilled) and not can_show(other, sign, is_chilled)
+      }
+    }
   }
 }
 
 // Whether some answer to the check would rule out one of these causes and keep another.
-pub fn tells_apart(check: Check, causes: [Cause]) -> Bool {
+pub fn tells_apart(check: Check, causes: [Cause], is_chilled: Bool) -> Bool {
   Sign.all.any(
     sign => sign.check == check
-      and causes.any(cause => can_show(cause, sign))
-      and causes.any(cause => not can_show(cause, sign))
+      and causes.any(cause => can_show(cause, sign, is_chilled))
+      and causes.any(cause => not can_show(cause, sign, is_chilled))
   )
 }
 
-expect tells_apart(:snap, [:in_temper, :stray_fat])
-expect not tells_apart(:snap, [:in_temper, :condensation])
-expect not tells_apart(:melt, [:scorched])
-expect not tells_apart(:melt, [])
+expect tells_apart(:snap, [:in_temper, :stray_fat], is_chilled: false)
+expect not tells_apart(:snap, [:in_temper, :condensation], is_chilled: false)
+expect not tells_apart(:melt, [:scorched], is_chilled: false)
+expect not tells_apart(:melt, [], is_chilled: false)
+expect tells_apart(:touch, [:overheated, :stray_fat], is_chilled: false)
+expect not tells_apart(:touch, [:overheated, :stray_fat], is_chilled: true)

@@ -61,6 +61,9 @@ view ClosedCheck(check: Check) {
       <em>"Not yet"</em>
     } else if reason_to_skip(check, bench.slip.answers_before(check)) is some(skip) {
       <em>{skip.reason}</em>
+    } else {
+      // The slip was saved under a version of the key that passed over this check.
+      <em>"Not asked"</em>
     }
   </div>
 }

@@ -1,5 +1,5 @@
 import ./causes { Cause }
-import ./evidence { standing }
+import ./evidence { is_chilled, standing }
 import ./key { can_show }
 import ./signs { signs_of }
 
@@ -37,7 +37,7 @@ test "true answers always end with the real cause standing" (cause: Cause, picks
   var slip = Slip()
   for pick in picks {
     check = next_check(slip.answers) else break
-    true_signs = signs_of(check).filter(sign => can_show(cause, sign))
+    true_signs = signs_of(check).filter(sign => can_show(cause, sign, is_chilled(slip.answers)))
     choices = true_signs.map(sign => Answer.saw(sign)) + [Answer.cant_tell(check)]
     slip.tick(choices[Int(pick) % choices.size])
   }
