@@ -6,6 +6,8 @@ with test_tabs
 // The headline, and then the stamp's answer to "Temper again?"
 fn verdict(tab: BrowserTab) -> List<Text> { tab.texts(css("#finding h3, .stamp strong")) }
 
+const keep_the_bowl = "Keep the bowl, and taste a fresh strip first. The remedies below apply only if that confirms the fault."
+
 test "a dull, streaked strip is short of seed, and is never rubbed or broken" {
   tab = open_tab("/")
   tab.click("Milk")
@@ -157,10 +159,27 @@ test "a strip from the fridge only passes once it has melted well, and comes wit
   }
 }
 
+test "a bowl isn't written off until she tastes something wrong" {
+  tab = open_tab("/")
+  answer(tab, ["On a cool bench", "Late", "Thin and level", "Even shine", "One even colour"])
+  answer(tab, ["Dry and hard", "Can't tell"])
+  expect verdict(tab) == ["Stray fat or oil", "Not certain"]
+  expect tab.texts(css(".taste-first, article li:first-child"))
+    == [keep_the_bowl, "Add no more seed, since it would be wasted."]
+  change_to(tab, "Oily or waxy")
+  expect verdict(tab) == ["Stray fat or oil", "No"] and not tab.is_visible(keep_the_bowl)
+}
+
 test "if every cause that remains ruins the bowl, she isn't sent to try them in turn" {
   tab = open_tab("/")
   answer(tab, ["On a cool bench", "Late", "Thick and ridged", "Dull all over", "Dark specks"])
   answer(tab, ["Dry and hard", "Rough", "Can't tell"])
-  expect verdict(tab) == ["2 causes remain", "No"]
-  expect tab.has_text(css(".approach"), "this bowl won't temper")
+  expect verdict(tab) == ["2 causes remain", "Not certain"]
+  expect tab.texts(css(".taste-first, #finding h4"))
+    == [keep_the_bowl, "Moisture in the bowl", "Scorching"]
+  expect tab.count(css(".approach")) == 0
+  for (taste, cause) in [("Gritty", "Moisture in the bowl"), ("Burnt", "Scorching")] {
+    change_to(tab, taste)
+    expect verdict(tab) == [cause, "No"] and not tab.is_visible(keep_the_bowl)
+  }
 }
