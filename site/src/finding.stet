@@ -66,6 +66,12 @@ pub fn worth_another_try(answers: [Answer]) -> List<Check> {
   )
 }
 
+// Only her own tongue can condemn a bowl. A melt that she couldn't judge counts for nothing.
+pub proof fn written_off_only_by_a_bad_taste(answers: [Answer]) {
+  require conclude(answers).outlook == :no
+  claim any answer in answers { answer is :saw(:oily | :gritty | :burnt) }
+}
+
 // Cold makes any chocolate firm. So a chilled strip's firmness is never held against a cause that
 // leaves chocolate soft, and it takes some other answer to rule one out.
 pub proof fn cold_never_clears_soft_chocolate(answers: [Answer], cause: Cause) {
