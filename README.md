@@ -33,10 +33,13 @@ the right words, is only tested.
 4. **Changing an answer clears only the answers after it.** *Proved,* and ticking the same box again
    changes nothing.
 5. **The stamp agrees with the causes.** *Proved:* it's "No" just when every remaining cause ruins
-   the chocolate, and "Yes" or "No need" just when none does. A mix, or no cause, is "Not certain".
-6. **A good bowl isn't lightly written off, nor a bad one passed.** *Proved:* a slip can't end with
-   a ruinous cause standing unless the melt was asked, nor if the piece melted cleanly. "Nothing
-   wrong" never stands beside a ticked defect.
+   the chocolate and the melt was "Oily or waxy", "Gritty" or "Burnt". It's "Yes" or "No need" just
+   when none ruins it. Anything else, or no cause, is "Not certain".
+6. **A good bowl isn't lightly written off, nor a bad one passed.** If only ruinous causes remain
+   and you couldn't judge the melt, the slip names them all, but says to keep the bowl and taste a
+   fresh strip before you follow their remedies. *Proved:* the stamp is never "No" unless you tasted
+   something wrong. A slip can't end with a ruinous cause standing unless the melt was asked, nor if
+   the piece melted cleanly. "Nothing wrong" never stands beside a ticked defect.
 7. **A chilled strip tells less,** since cold makes any chocolate firm. When "Fridge or damp air" is
    ticked, "Dry and hard", "Smooth" and "Sharp snap" rule out none of Too little seed, Overheating
    and Stray fat or oil, so the slip may need more checks. After any other answer to the first

@@ -12,14 +12,18 @@ pub data Finding {
   causes: List<Cause>,
   is_exact: Bool,
   outlook: Outlook,
+  // Only ruinous causes remain, but she hasn't tasted anything wrong.
+  needs_tasting: Bool = false,
 }
 
 pub fn conclude(answers: [Answer]) -> Finding {
   spec left = standing(answers)
+  spec all_ruinous = not left.is_empty() and every cause in left { not cause.can_retemper }
+  spec bad_taste = any answer in answers { answer is :saw(:oily | :gritty | :burnt) }
   claim result.is_exact == not left.is_empty()
   claim if result.is_exact { result.causes == left } else { result.outlook == :uncertain }
-  claim (result.outlook == :no)
-    == (result.is_exact and every cause in left { not cause.can_retemper })
+  claim (result.outlook == :no) == (all_ruinous and bad_taste)
+  claim result.needs_tasting == (all_ruinous and not bad_taste)
   claim (result.outlook is :yes | :no_need)
     == (result.is_exact and every cause in left { cause.can_retemper })
   claim (result.outlook == :no_need) == (left == [Cause.in_temper])
@@ -27,9 +31,15 @@ pub fn conclude(answers: [Answer]) -> Finding {
   causes = standing(answers)
   if causes.is_empty() {
     Finding { causes: nearest(answers), is_exact: false, outlook: :uncertain }
+  } else if causes.all(cause => not cause.can_retemper) and not tasted_wrong(answers) {
+    Finding { causes, is_exact: true, outlook: :uncertain, needs_tasting: true }
   } else {
     Finding { outlook: outlook_for(causes), causes, is_exact: true }
   }
+}
+
+fn tasted_wrong(answers: [Answer]) -> Bool {
+  answers.any(answer => answer is :saw(:oily | :gritty | :burnt))
 }
 
 fn outlook_for(causes: [Cause]) -> Outlook {

@@ -41,6 +41,14 @@ h4 { font-size: 1.35rem }
   from { scale: 1.8; opacity: 0 }
 }
 
+.taste-first {
+  padding: 0.8rem var(--gutter);
+  border-top: 1px solid var(--rule);
+  background: var(--paper-shade);
+  font-size: 1.05rem;
+  break-after: avoid;
+}
+
 article {
   display: grid;
   grid-template-columns: 8rem 1fr;

@@ -19,6 +19,12 @@ pub view Report() {
         <strong>{stamp(@found.outlook)}</strong>
       </p>
     </div>
+    if @found.needs_tasting {
+      <p class="taste-first">
+        <strong>"Keep the bowl, and taste a fresh strip first."</strong>
+        " The remedies below apply only if that confirms the fault."
+      </p>
+    }
     for cause in @found.causes {
       <Remedy cause={cause} is_alone={@found.is_exact and @found.causes.size == 1}/>
     }
@@ -53,7 +59,11 @@ view Headline(found: Finding) {
       <p>{remedies.explanation(cause)}</p>
     } else {
       <h3>"{found.causes.size} causes remain"</h3>
-      <p class="approach">{approach(found.outlook)}</p>
+      if found.causes.any(cause => cause.can_retemper) {
+        <p class="approach">
+          "The easiest to put right comes first. Begin there, and go on only if a fresh strip is no better."
+        </p>
+      }
       <Doubts/>
     }
     if bench.slip.answers.has(:saw(:fridge)) and found.outlook != :no {
@@ -62,12 +72,6 @@ view Headline(found: Finding) {
       </p>
     }
   </hgroup>
-}
-
-// How to go on when several causes remain.
-table approach(outlook: Outlook) -> Str {
-  :no  => "Whichever it is, this bowl won't temper. Taste it before you cook with it."
-  else => "The easiest to put right comes first. Begin there, and go on only if a fresh strip is no better."
 }
 
 view Doubts() {

@@ -50,6 +50,7 @@ test "when several causes remain, each is shown with its remedy" {
   expect tab.texts(css(".ringed")) == ["Overheating", "Stray fat or oil"]
   expect tab.texts(css("article li:first-child"))
     == ["Take the bowl off the heat.", "Add no more seed, since it would be wasted."]
+  expect tab.has_text(css(".approach"), "Begin there") and tab.count(css(".taste-first")) == 0
   expect tab.texts(css(".doubts"))
     == ["On a fresh strip, you could narrow it down by: the snap, the melt."]
 }
@@ -167,7 +168,7 @@ test "a bowl isn't written off until she tastes something wrong" {
   expect tab.texts(css(".taste-first, article li:first-child"))
     == [keep_the_bowl, "Add no more seed, since it would be wasted."]
   change_to(tab, "Oily or waxy")
-  expect verdict(tab) == ["Stray fat or oil", "No"] and not tab.is_visible(keep_the_bowl)
+  expect verdict(tab) == ["Stray fat or oil", "No"] and tab.count(css(".taste-first")) == 0
 }
 
 test "if every cause that remains ruins the bowl, she isn't sent to try them in turn" {
@@ -180,6 +181,6 @@ test "if every cause that remains ruins the bowl, she isn't sent to try them in 
   expect tab.count(css(".approach")) == 0
   for (taste, cause) in [("Gritty", "Moisture in the bowl"), ("Burnt", "Scorching")] {
     change_to(tab, taste)
-    expect verdict(tab) == [cause, "No"] and not tab.is_visible(keep_the_bowl)
+    expect verdict(tab) == [cause, "No"] and tab.count(css(".taste-first")) == 0
   }
 }
