@@ -57,7 +57,14 @@ test "a check that's passed over says why" {
   expect tab.texts(css("#check-time em")) == ["Skipped: timing only counts on a cool bench"]
   change_to(tab, "On a cool bench")
   answer(tab, ["Very late"])
-  expect tab.texts(css("#check-coat em")) == ["Not needed: it would rule out nothing more"]
+  expect tab.texts(css("#check-coat em")) == ["Not needed: it wouldn't help choose a cause"]
+}
+
+test "a check that could only rule out the last cause isn't said to rule out nothing" {
+  tab = open_tab("/")
+  answer(tab, ["On a cool bench", "Late", "Thin and level", "Even shine", "One even colour"])
+  answer(tab, ["Dry and hard"])
+  expect tab.texts(css("#check-snap em")) == ["Not needed: it wouldn't help choose a cause"]
 }
 
 test "the keyboard goes on from the next question" {
