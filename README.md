@@ -46,17 +46,19 @@ the right words, is only tested.
    question, including "Can't tell", they count as usual. *Proved:* on a chilled strip those answers
    are never held against those causes, and each is in the finding unless another answer rules it
    out. *Tested:* that a hard strip counts as usual when it isn't known to be chilled.
+8. **A check that wouldn't help choose a cause is skipped,** so the strip may survive. *Proved,* for
+   every check but the setting time: it's "Not needed" just when none of its answers would rule out
+   one remaining cause and keep another, except that the melt is needed while a ruinous cause stands.
 
-It's only tested that each cause can be the sole finding, which checks are skipped, which causes
-come nearest when none fits, and the remedies, temperatures, drawings, saving and layout.
+It's only tested that each cause can be the sole finding, when the setting time is skipped, which
+causes come nearest when none fits, and the remedies, temperatures, drawings, saving and layout.
 
 The key itself is common kitchen knowledge, and hasn't been tried against real strips. It assumes one
 fault at a time. If your chocolate's packet gives other temperatures, go by those.
 
 ## Where the brief was silent
 
-- A check that couldn't part the remaining causes is skipped, so the strip may survive. The setting
-  time is also skipped after a fridge or a warm spot, where it would mislead.
+- The setting time is skipped after a fridge or a warm spot, where it would mislead.
 - The strip counts as rubbed or broken as soon as that instruction is shown. The furthest check that
   you reached can be made again, but none before it that it would have spoiled.
 - A cleared answer is marked "ticked before", as the evidence may be gone. That rules nothing out.

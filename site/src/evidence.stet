@@ -56,7 +56,7 @@ pub fn ruled_out_by(answers: [Answer], cause: Cause) -> Answer? {
 
 // Why the slip passes over a check.
 pub table Skip  | reason: Str {
-  no_difference | "Not needed: it would rule out nothing more"
+  no_difference | "Not needed: it wouldn't help choose a cause"
   unfair_timing | "Skipped: timing only counts on a cool bench"
 }
 
