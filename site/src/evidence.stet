@@ -87,7 +87,8 @@ pub proof fn skipped_just_when_no_help(answers: [Answer], check: Check) {
   }
 
   spec must_taste = check == :melt and any cause in left { not cause.can_retemper }
-  claim (reason_to_skip(check, answers) is none) == (would_help or must_taste)
+  spec reason = reason_to_skip(check, answers)
+  claim if would_help or must_taste { reason is none } else { reason == :no_difference }
 }
 
 // The check to make next, or none if the slip is finished.

@@ -3,6 +3,7 @@ import icons { Icon }
 import ./bench
 import ./causes { Cause }
 import ./curve { Curve }
+import ./evidence { is_chilled }
 import ./finding { Finding, Outlook, against, conclude, worth_another_try }
 import ./fresh_strip { FreshStripButton }
 import ./remedies
@@ -66,7 +67,7 @@ view Headline(found: Finding) {
       }
       <Doubts/>
     }
-    if bench.slip.answers.has(:saw(:fridge)) and found.outlook != :no {
+    if is_chilled(bench.slip.answers) and found.outlook != :no {
       <p class="caution">
         "A fridge can flatter a strip, so set one on the bench before you use the bowl."
       </p>
