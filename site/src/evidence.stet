@@ -76,25 +76,43 @@ pub fn reason_to_skip(check: Check, answers: [Answer]) -> Skip? {
 
 // Whether a check is needed goes by the same rule as the margin. It helps if some answer to it
 // would rule through one standing cause and leave another.
-pub proof fn skipped_just_when_no_help(answers: [Answer], check: Check) {
-  require check != :time
-
-  spec left = standing(answers)
-  spec would_help = any sign: Sign {
+spec fn would_help(check: Check, answers: [Answer]) -> Bool {
+  any sign: Sign {
     sign.check == check
-      and any cause in left { Answer.saw(sign).rules_out(cause, answers) }
-      and any cause in left { not Answer.saw(sign).rules_out(cause, answers) }
+      and any cause in standing(answers) { Answer.saw(sign).rules_out(cause, answers) }
+      and any cause in standing(answers) { not Answer.saw(sign).rules_out(cause, answers) }
   }
+}
 
-  spec must_taste = check == :melt and any cause in left { not cause.can_retemper }
+spec fn would_mislead(check: Check, answers: [Answer]) -> Bool {
+  check == :time and any answer in answers { answer is :saw(:fridge | :warm_spot) }
+}
+
+pub spec fn is_needed(check: Check, answers: [Answer]) -> Bool {
+  must_taste = check == :melt and any cause in standing(answers) { not cause.can_retemper }
+  must_taste or (would_help(check, answers) and not would_mislead(check, answers))
+}
+
+pub proof fn skipped_just_when_not_needed(answers: [Answer], check: Check) {
   spec reason = reason_to_skip(check, answers)
-  claim if would_help or must_taste { reason is none } else { reason == :no_difference }
+  claim (reason is none) == is_needed(check, answers)
+  claim (reason == :unfair_timing) == would_mislead(check, answers)
+  claim (reason == :no_difference)
+    == not (is_needed(check, answers) or would_mislead(check, answers))
+}
+
+// A check is due if it's needed, and comes after all those that have been answered.
+spec fn is_due(check: Check, answers: [Answer]) -> Bool {
+  is_needed(check, answers) and every answer in answers { answer.check().number() < check.number() }
 }
 
 // The check to make next, or none if the slip is finished.
 pub fn next_check(answers: [Answer]) -> Check? {
-  claim if result is some(check) {
-    every answer in answers { answer.check().number() < check.number() }
+  claim (result is none) == every check: Check { not is_due(check, answers) }
+  claim if result is some(asked) {
+    is_due(asked, answers) and every check: Check {
+      if is_due(check, answers) { asked.number() <= check.number() }
+    }
   }
 
   Check.all.first_where(

@@ -1,7 +1,7 @@
 // One inspection of one strip.
 import json { Json }
 import ./checks { Check, Wear }
-import ./evidence { Answer, next_check }
+import ./evidence { Answer, is_needed, next_check }
 
 // Changing an answer can take the slip back to an early check, but it can't mend the strip. So
 // the wear is kept apart from the answers.
@@ -104,5 +104,42 @@ fn after_ticks(take slip: Slip, ticks: [Answer]) -> Slip {
     later.tick(answer)
   }
 
+  later
+}
+
+// The slip has gone past this check, though the answers before it called for it.
+spec fn is_missed(slip: Slip, check: Check) -> Bool {
+  is_ahead = next_check(slip.answers) is some(asked) and asked.number() < check.number()
+  is_needed(check, slip.answers_before(check)) and not slip.is_open(check) and not is_ahead
+}
+
+// A blank slip has missed nothing, and no tick or change makes it miss anything. So a slip only
+// ends once every check that it needed has an answer.
+pub proof fn no_needed_check_is_missed(slip: Slip, answer: Answer, later: Slip, check: Check) {
+  require after_tick(slip, answer) returns _ and later == after_tick(slip, answer)
+  claim not is_missed(Slip(), check)
+  claim if not is_missed(slip, check) { not is_missed(later, check) }
+
+  if check.number() <= answer.check().number() {
+    cut_twice(slip.answers, answer.check(), check)
+    prove later.answers_before(check) == slip.answers_before(check)
+  } else if slip.is_open(answer.check()) and not slip.answers.has(answer) {
+    prove later.answers_before(check) == later.answers
+  }
+}
+
+proof fn cut_twice(answers: [Answer], late: Check, early: Check) {
+  require early.number() <= late.number()
+
+  spec kept = answers.filter(answer => answer.check().number() < late.number())
+  claim kept.filter(answer => answer.check().number() < early.number())
+    == answers.filter(answer => answer.check().number() < early.number())
+
+  if answers.size > 0 { cut_twice(answers[..answers.size - 1], late, early) }
+}
+
+fn after_tick(slip: Slip, answer: Answer) -> Slip {
+  var later = copy slip
+  later.tick(answer)
   later
 }
