@@ -136,3 +136,15 @@ pub proof fn never_passed_with_a_defect(answers: [Answer], sign: Sign) {
   require standing(answers).has(:in_temper) and answers.has(:saw(sign)) and sign.check != :place
   claim sign is :on_time | :level | :glossy | :unmarked | :hard | :smooth | :sharp_snap | :creamy
 }
+
+// Nor is she sent to mend a bowl whose strip showed nothing wrong, wherever it set.
+pub proof fn never_failed_without_a_defect(answers: [Answer]) {
+  require every answer in answers {
+    answer is :cant_tell(_)
+      or answer.check() == :place
+      or answer
+        is :saw(:on_time | :level | :glossy | :unmarked | :hard | :smooth | :sharp_snap | :creamy)
+  }
+
+  claim standing(answers).has(:in_temper)
+}

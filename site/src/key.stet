@@ -91,6 +91,20 @@ claim every one: Cause {
   }
 }
 
+// The melt tells a ruined bowl from one that can be saved, wherever the strip set. The stamp
+// relies on that.
+pub proof fn only_ruin_tastes_wrong(cause: Cause, sign: Sign, is_chilled: Bool) {
+  require sign.check == :melt and can_show(cause, sign, is_chilled)
+  claim cause.can_retemper == (sign is :creamy | :instant)
+}
+
+// The cold only ever keeps a cause, and only for a sign of firmness in a cause of soft chocolate.
+pub proof fn cold_excuses_nothing_else(cause: Cause, sign: Sign) {
+  require can_show(cause, sign, is_chilled: true) != can_show(cause, sign, is_chilled: false)
+  claim can_show(cause, sign, is_chilled: true)
+  claim cause is :under_seeded | :overheated | :stray_fat and sign is :hard | :smooth | :sharp_snap
+}
+
 // Whether some answer to the check would rule out one of these causes and keep another.
 pub fn tells_apart(check: Check, causes: [Cause], is_chilled: Bool) -> Bool {
   Sign.all.any(
