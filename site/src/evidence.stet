@@ -26,6 +26,11 @@ pub fn is_chilled(answers: [Answer]) -> Bool { answers.has(:saw(:fridge)) }
 
 // What an answer rules out depends on the slip's other answers, which say where the strip set.
 pub fn Answer.rules_out(self, cause: Cause, answers: [Answer]) -> Bool {
+  claim result == match self {
+    :cant_tell(_) => false
+    :saw(sign) => not can_show(cause, sign, is_chilled: answers.has(:saw(:fridge)))
+  }
+
   self is :saw(sign) and not can_show(cause, sign, is_chilled(answers))
 }
 
@@ -50,6 +55,13 @@ pub proof fn cant_tell_eliminates_nothing(answers: [Answer], check: Check, after
 // The first answer that ruled a cause out.
 pub fn ruled_out_by(answers: [Answer], cause: Cause) -> Answer? {
   claim (result is none) == standing(answers).has(cause)
+  claim if result is some(answer) {
+    any at in 0..answers.size {
+      answers[at] == answer
+        and answer.rules_out(cause, answers)
+        and every earlier in 0..at { not answers[earlier].rules_out(cause, answers) }
+    }
+  }
 
   answers.first_where(answer => answer.rules_out(cause, answers))
 }

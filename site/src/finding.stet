@@ -3,6 +3,7 @@ import ./causes { Cause }
 import ./checks { Check }
 import ./evidence { Answer, ruled_out_by, standing }
 import ./key { tells_apart }
+import ./signs { Sign }
 
 // Whether the chocolate can be tempered again.
 pub type Outlook = no_need | yes | no | uncertain
@@ -22,6 +23,11 @@ pub fn conclude(answers: [Answer]) -> Finding {
   spec bad_taste = any answer in answers { answer is :saw(:oily | :gritty | :burnt) }
   claim result.is_exact == not left.is_empty()
   claim if result.is_exact { result.causes == left } else { result.outlook == :uncertain }
+  claim if not result.is_exact {
+    every cause: Cause { result.causes.has(cause) == comes_nearest(cause, answers) }
+  }
+
+  claim not result.causes.is_empty() and is_easiest_first(result.causes)
   claim (result.outlook == :no) == (all_ruinous and bad_taste)
   claim result.needs_tasting == (all_ruinous and not bad_taste)
   claim (result.outlook is :yes | :no_need)
@@ -38,6 +44,30 @@ pub fn conclude(answers: [Answer]) -> Finding {
   }
 }
 
+spec fn is_easiest_first(causes: [Cause]) -> Bool {
+  every i in 1..causes.size { Int(causes[i - 1]) < Int(causes[i]) }
+}
+
+spec fn comes_nearest(cause: Cause, answers: [Answer]) -> Bool {
+  fits_best(cause, answers) or best_explains_last(cause, answers)
+}
+
+// No cause has fewer answers against it.
+spec fn fits_best(cause: Cause, answers: [Answer]) -> Bool {
+  every other: Cause { against(cause, answers).size <= against(other, answers).size }
+}
+
+// The same, among the causes that fit the last answer.
+spec fn best_explains_last(cause: Cause, answers: [Answer]) -> Bool {
+  fits_last(cause, answers) and every other: Cause {
+    if fits_last(other, answers) { against(cause, answers).size <= against(other, answers).size }
+  }
+}
+
+spec fn fits_last(cause: Cause, answers: [Answer]) -> Bool {
+  answers.last() is some(last) and not last.rules_out(cause, answers)
+}
+
 fn tasted_wrong(answers: [Answer]) -> Bool {
   answers.any(answer => answer is :saw(:oily | :gritty | :burnt))
 }
@@ -51,29 +81,87 @@ fn outlook_for(causes: [Cause]) -> Outlook {
 // The slip stops at the answer that rules out the last cause, so that answer would be outvoted by
 // the rest. But a burnt taste mustn't be ignored, so its own best explanations are named too.
 fn nearest(answers: [Answer]) -> List<Cause> {
+  claim is_easiest_first(result)
+  claim answers.is_empty() or any cause in result { fits_last(cause, answers) }
+  claim if not answers.is_empty() {
+    every cause: Cause { result.has(cause) == comes_nearest(cause, answers) }
+  }
+
   last = answers.last() else return []
   overall = least_contradicted(Cause.all, answers)
   fitting_last = Cause.all.filter(cause => not last.rules_out(cause, answers))
   for_last = least_contradicted(fitting_last, answers)
-  Cause.all.filter(cause => overall.has(cause) or for_last.has(cause))
+  prove every cause: Cause { overall.has(cause) == fits_best(cause, answers) }
+  prove every cause: Cause { fitting_last.has(cause) == fits_last(cause, answers) }
+  prove every cause: Cause { for_last.has(cause) == best_explains_last(cause, answers) }
+  proof some_cause_explains(last, answers)
+  prove not fitting_last.is_empty()
+  prove for_last.has(for_last[0]) and fits_last(for_last[0], answers)
+  in_either(overall, for_last)
+}
+
+fn in_either(first: [Cause], second: [Cause]) -> List<Cause> {
+  claim is_easiest_first(result)
+  claim every cause: Cause { result.has(cause) == (first.has(cause) or second.has(cause)) }
+
+  Cause.all.filter(cause => first.has(cause) or second.has(cause))
+}
+
+proof fn some_cause_explains(answer: Answer, answers: [Answer]) {
+  claim any cause: Cause { not answer.rules_out(cause, answers) }
 }
 
 fn least_contradicted(causes: [Cause], answers: [Answer]) -> List<Cause> {
+  claim result.is_empty() == causes.is_empty()
+  claim every cause: Cause {
+    result.has(cause)
+      == (causes.has(cause)
+        and every other in causes { against(cause, answers).size <= against(other, answers).size })
+  }
+
   fewest = causes.map(cause => against(cause, answers).size).min()
   causes.filter(cause => against(cause, answers).size == fewest)
 }
 
 pub fn against(cause: Cause, answers: [Answer]) -> List<Answer> {
+  claim every answer: Answer {
+    result.has(answer) == (answers.has(answer) and answer.rules_out(cause, answers))
+  }
+
+  claim result.size == answers.count(answer => answer.rules_out(cause, answers))
+
   answers.filter(answer => answer.rules_out(cause, answers))
 }
 
 // The checks that she couldn't answer, and that might narrow the finding on a fresh strip. She's
 // told to set that one on the bench, even if this one was chilled.
 pub fn worth_another_try(answers: [Answer]) -> List<Check> {
+  claim every check: Check {
+    result.has(check) == (answers.has(:cant_tell(check)) and would_narrow(check, standing(answers)))
+  }
+
+  // Taken in this order, none spoils the fresh strip for the next.
+  claim every i in 1..result.size { result[i - 1].number() < result[i].number() }
+
   causes = standing(answers)
   Check.all.filter(
     check => answers.has(:cant_tell(check)) and tells_apart(check, causes, is_chilled: false)
   )
+}
+
+// On a strip from the bench, some answer to the check would rule out one cause and keep another.
+spec fn would_narrow(check: Check, causes: [Cause]) -> Bool {
+  any sign: Sign {
+    sign.check == check
+      and any cause in causes { Answer.saw(sign).rules_out(cause, [:saw(:cool_bench)]) }
+      and any cause in causes { not Answer.saw(sign).rules_out(cause, [:saw(:cool_bench)]) }
+  }
+}
+
+// However many answers point elsewhere, the finding has a cause that explains the last one.
+pub proof fn last_answer_is_never_ignored(answers: [Answer]) {
+  require not answers.is_empty()
+  claim any cause in conclude(answers).causes { fits_last(cause, answers) }
 }
 
 // Only her own tongue can condemn a bowl. A melt that she couldn't judge counts for nothing.
