@@ -16,10 +16,14 @@ pub table explanation(cause: Cause) -> Str {
   :scorched      => "Some of it got hot enough to burn the cocoa, milk or sugar."
 }
 
-pub fn steps(cause: Cause, chocolate: Chocolate) -> List<Text> {
+// A cause that isn't exact only comes nearest, and has some answer against it.
+pub fn steps(cause: Cause, chocolate: Chocolate, is_exact: Bool) -> List<Text> {
   working = chocolate.working.in_both()
   match cause {
-    :in_temper => ["Use it now.", "Hold it at {working}, and stir it every few minutes."]
+    :in_temper => [
+      if is_exact { "Use it now." } else { "Don't use it until a fresh strip has passed." },
+      "Hold it at {working}, and stir it every few minutes.",
+    ]
     :warm_room => [
       "Hold the bowl at {working}, and add nothing to it.",
       "Set a fresh strip somewhere at 18–20 °C (64–68 °F).",

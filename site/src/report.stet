@@ -27,7 +27,7 @@ pub view Report() {
       </p>
     }
     for cause in @found.causes {
-      <Remedy cause={cause} is_alone={@found.is_exact and @found.causes.size == 1}/>
+      <Remedy cause={cause} found={@found}/>
     }
     if @found.outlook == :yes { <Curve chocolate={bench.chocolate}/> }
     <footer>
@@ -83,7 +83,9 @@ view Doubts() {
 }
 
 // A cause that stands alone has already been named and explained by the headline.
-view Remedy(cause: Cause, is_alone: Bool) {
+view Remedy(cause: Cause, found: Finding) {
+  is_alone = found.is_exact and found.causes.size == 1
+
   <article>
     if not is_alone {
       <header>
@@ -96,7 +98,7 @@ view Remedy(cause: Cause, is_alone: Bool) {
     }
     <p class="caption">"The bowl, now"</p>
     <ol>
-      for step in remedies.steps(cause, bench.chocolate) { <li>{step}</li> }
+      for step in remedies.steps(cause, bench.chocolate, found.is_exact) { <li>{step}</li> }
     </ol>
     <p class="caption">"Afterwards"</p>
     <p class="prospects" class.lost={not cause.can_retemper}>{remedies.prospects(cause)}</p>

@@ -94,6 +94,18 @@ test "answers that disagree get the nearest causes, and what counts against each
   expect tab.texts(css(".against")) == [coat, time, coat, time, time]
 }
 
+test "if Nothing wrong only comes nearest, she's told not to use the bowl yet" {
+  tab = open_tab("/")
+  answer(tab, ["On a cool bench", "On time", "Thin and level", "Even shine", "One even colour"])
+  answer(tab, ["Dry and hard", "Smooth", "Can't tell", "Burnt"])
+  expect verdict(tab) == ["No one cause fits every answer", "Not certain"]
+  expect tab.texts(css("#finding h4")) == ["Nothing wrong", "Stray fat or oil", "Scorching"]
+  expect tab.texts(css("article li")).first() == "Don't use it until a fresh strip has passed."
+  expect not tab.screen().contains("Use it now.")
+  change_to(tab, "Slow and creamy")
+  expect tab.texts(css("article li")).first() == "Use it now."
+}
+
 test "changing an answer withdraws the finding" {
   tab = open_tab("/")
   answer(tab, ["On a cool bench", "Very late", "Pale streaks"])
