@@ -1,6 +1,7 @@
 import site
 import widgets/dialog
 import ./bench
+import ./bench_record { Bench }
 import ./fresh_strip { FreshStripButton }
 import ./margin { Margin }
 import ./particulars { Particulars }
@@ -9,6 +10,14 @@ import ./report { Report }
 import ./specimen { Specimen }
 
 const config = site.Config { base: "./" }
+
+// The strip's wear is only reset once she has said that she has a fresh one, and nothing else on
+// the page can write over the slip.
+claim before Bench.apply(_, change) {
+  if change is :fresh_strip(_) { dialog.confirm(accept: "I've dipped it") returned true }
+}
+
+claim never uses Storage.set except [bench.save]
 
 view Page() {
   <main id="slip" class="light chocolate-{bench.chocolate.name}">
