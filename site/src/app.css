@@ -37,6 +37,12 @@ h1 { font-size: clamp(1.7rem, 5vw, 2.6rem); line-height: 1.1; letter-spacing: -0
 .counterfoil { display: flex; align-items: center; gap: 1rem }
 .serial { color: var(--red-pen); font: 1.35rem var(--font-typed) }
 
+.lost-slip {
+  padding: 0.6rem var(--gutter);
+  border-bottom: 1px solid var(--print);
+  color: var(--red-pen);
+}
+
 .sheet {
   display: grid;
   grid-template-columns: minmax(0, 1fr) 17rem;

@@ -35,6 +35,13 @@ view Page() {
       </div>
     </header>
     <Particulars/>
+    if bench.was_slip_lost {
+      <p class="lost-slip" role="alert">
+        <strong>"The saved slip couldn't be read."</strong>
+        " Your strip may already be rubbed or broken, so answer from memory, or press New strip."
+        " Check the kind of chocolate too."
+      </p>
+    }
     <div class="sheet">
       <div>
         <Questions/>

@@ -1,16 +1,20 @@
 // The page's state: the slip that's being filled in. It's saved, so that a reload can't forget
 // that the strip has been broken.
 import storage
-import ./bench_record { Bench, Change }
+import ./bench_record { Bench, Change, restore }
 import ./chocolate { Chocolate }
 import ./evidence { Answer, next_check, standing }
 
-live saved = storage.slot("test-strip-key", Bench {})
+live saved = storage.slot("test-strip-key", Bench {}, from_text: read_saved)
+
+// This is never none, since the slot would then give a blank slip for a whole strip.
+fn read_saved(text: Str) -> Bench? { restore(text) }
 
 pub live chocolate = @saved.value.chocolate
 pub live slip = @saved.value.slip
 pub live strip_number = @saved.value.strip_number
 pub live dipped_at = @saved.value.dipped_at
+pub live was_slip_lost = @saved.value.was_slip_lost
 pub live asking = next_check(@slip.answers)
 pub live causes = standing(@slip.answers)
 

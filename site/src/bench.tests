@@ -4,6 +4,8 @@ import ./helpers { answer, asked, change_to, pass_over, ticked }
 
 with test_tabs
 
+const from_memory = "From memory only: the strip is past this check."
+
 test "a reload keeps the answers, the chocolate, and the fact that the strip is broken" {
   tab = open_tab("/")
   tab.click("White")
@@ -11,7 +13,7 @@ test "a reload keeps the answers, the chocolate, and the fact that the strip is 
   change_to(tab, "Fridge or damp air")
   tab.reload()
   expect ticked(tab) == ["Fridge or damp air"] and tab.is_checked("White")
-  expect asked(tab) == ["How did the coat lie?", "From memory only: the strip is past this check."]
+  expect asked(tab) == ["How did the coat lie?", from_memory]
 }
 
 test "a fresh strip gets a blank slip, can be inspected, and is timed" {
@@ -47,13 +49,65 @@ test "two tabs share one strip" {
   expect asked(second) == asked(first)
 }
 
-test "a saved slip that breaks the rules isn't believed" {
+type Damage =
+  | mended
+  | out_of_order
+  | unknown_check
+  | unknown_chocolate
+  | no_slip
+  | cut_short
+  | empty
+
+fn damage_saved_text(tab: BrowserTab, damage: Damage) {
+  text = tab.stored(:local, "test-strip-key") else panic("nothing was saved")
+  damaged: Text = match damage {
+    :mended => text.replace("broken", "intact")
+    :out_of_order => text.replace("coat", "place")
+    :unknown_check => text.replace("coat", "smell")
+    :unknown_chocolate => text.replace("dark", "ruby")
+    :no_slip => text.replace("slip", "slap")
+    :cut_short => text.first_bytes(text.size - 1)
+    :empty => ""
+  }
+
+  tab.store(:local, "test-strip-key", damaged)
+}
+
+test "a saved slip that can't be read or believed is asked again from memory, and says why" {
   tab = open_tab("/")
   pass_over(tab, 7)
-  text = tab.stored(:local, "test-strip-key") else panic("nothing was saved")
-  tab.store(:local, "test-strip-key", text.replace("broken", "intact"))
-  tab.reload()
+  damage_saved_text(tab, Damage.all[each(0..Damage.all.size)])
+  if each(true, false) { tab.reload() }
   expect ticked(tab).is_empty()
+  pass_over(tab, 3)
+  expect asked(tab) == ["How did it take the light?", from_memory]
+  tab.click("White")
+  tab.reload()
+  expect asked(tab) == ["How did it take the light?", from_memory]
+  expect tab.has_text(css(".lost-slip"), "The saved slip couldn't be read.")
+  expect tab.texts(css(".condition")) == ["may be broken"]
+}
+
+test "a lost slip's strip can't be inspected until she has dipped another" {
+  tab = open_tab("/")
+  pass_over(tab, 7)
+  damage_saved_text(tab, :cut_short)
+  tab.click("New strip")
+  tab.click("Keep this slip")
+  expect asked(tab).last() == from_memory and tab.count(css(".lost-slip")) == 1
+  tab.click("New strip")
+  tab.click("I've dipped it")
+  tab.reload()
+  pass_over(tab, 3)
+  expect asked(tab).first() == "How does it take the light?"
+  expect tab.count(css(".lost-slip")) == 0 and tab.texts(css(".condition")) == ["still whole"]
+}
+
+test "a first visit isn't taken for a lost slip" {
+  tab = open_tab("/")
+  if each(true, false) { tab.click("Milk") }
+  tab.reload()
+  expect tab.count(css(".lost-slip, .from-memory")) == 0
 }
 
 test "a saved slip that now has a further check to ask is kept, and that check wears the strip" {
@@ -65,7 +119,7 @@ test "a saved slip that now has a further check to ask is kept, and that check w
   tab.reload()
   expect ticked(tab).size == 6 and asked(tab).first() == "How does it feel when rubbed?"
   change_to(tab, "Thin and level")
-  expect asked(tab).last() == "From memory only: the strip is past this check."
+  expect asked(tab).last() == from_memory
 }
 
 // Opens a slip as the page saved it before the key allowed for the cold.

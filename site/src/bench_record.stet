@@ -1,5 +1,6 @@
 // What the page keeps between visits, and every change that can be made to it.
 import json { Json }
+import ./checks { Check }
 import ./chocolate { Chocolate }
 import ./evidence { Answer }
 import ./slip { Slip }
@@ -10,9 +11,33 @@ pub data Bench {
   strip_number: Int = 1,
   // The first strip was dipped before she opened the page, so its time isn't known.
   dipped_at: Moment? = none,
+  // This strip's first slip couldn't be read, so nobody knows how worn the strip really is.
+  was_slip_lost: Bool = false,
 }
 
 pub Bench is Json
+
+// Text with no slip in it would pass as a Bench with a blank one.
+data HasSlip { slip: Slip }
+
+HasSlip is Json
+
+// Reads what was saved. If that can't be read or believed, the strip is taken to be used up.
+pub fn restore(text: Str) -> Bench {
+  spec is_sound =
+    json.try_decode<Bench>(text) is not none and json.try_decode<HasSlip>(text) is not none
+  claim if is_sound { result == json.try_decode<Bench>(text) }
+  claim if not is_sound {
+    result.was_slip_lost
+      and every check: Check { result.slip.can_inspect(check) == (check == :melt) }
+  }
+
+  if json.try_decode<Bench>(text) is some(bench) and json.try_decode<HasSlip>(text) is not none {
+    return bench
+  }
+
+  Bench { slip: Slip.for_used_strip(), was_slip_lost: true }
+}
 
 pub type Change = tick(Answer) | choose(Chocolate) | fresh_strip(dipped_at: Moment)
 
@@ -25,6 +50,7 @@ pub fn Bench.apply(edit self, change: Change) {
   }
 
   claim if change is :choose(_) { identical(@slip, old @slip) }
+  claim @was_slip_lost == (old @was_slip_lost and change is not :fresh_strip(_))
 
   match change {
     :tick(answer) => @slip.tick(answer)
@@ -33,6 +59,7 @@ pub fn Bench.apply(edit self, change: Change) {
       @slip = Slip()
       @strip_number += 1
       @dipped_at = dipped_at
+      @was_slip_lost = false
     }
   }
 }

@@ -28,6 +28,13 @@ pub fn Slip.new() -> Slip {
   Slip { answers: [], wear_at_last_tick: :intact, remembered: [] }
 }
 
+// A blank slip for a strip that anything may have been done to.
+pub fn Slip.for_used_strip() -> Slip {
+  claim result.answers.is_empty() and result.wear() == :tasted
+
+  Slip { answers: [], wear_at_last_tick: :tasted, remembered: [] }
+}
+
 // Whether a check is on show, because it has been answered or is being asked.
 pub fn Slip.is_open(self, check: Check) -> Bool {
   next_check(@answers) == check or @answers.any(answer => answer.check() == check)

@@ -19,7 +19,9 @@ pub view Specimen(...figure) {
     </svg>
     <figcaption>
       <span class="caption">"Your strip"</span>
-      <i class="condition">{condition(bench.slip.wear())}</i>
+      <i class="condition">
+        if bench.was_slip_lost { "may be broken" } else { {condition(bench.slip.wear())} }
+      </i>
     </figcaption>
   </figure>
 }
