@@ -2,7 +2,7 @@ import ./signs { signs_of }
 
 // The key read the other way round: for each sign, every cause that it leaves standing on a strip
 // that wasn't chilled. It's a second copy on purpose, so that no cell changes by accident.
-pub table left_by(sign: Sign) -> List<Cause> {
+table left_by(sign: Sign) -> List<Cause> {
   :cool_bench => all_but([:warm_room, :condensation])
   :warm_spot  => all_but([:condensation])
   :fridge     => all_but([:warm_room])

@@ -18,6 +18,27 @@ test "the questions go from setting to looking, feeling, snapping and melting" {
   ]
 }
 
+test "only the last three instructions spoil the strip" {
+  tab = open_tab("/")
+  var methods: List<Text> = []
+  while asked(tab).last() is some(method) {
+    methods.push(method)
+    pass_over(tab, 1)
+  }
+
+  expect methods == [
+    "Leave it on its paper, and keep your fingers off it.",
+    "Count from when you dipped it. A fair guess will do.",
+    "Lift it by the paper, and look along it from the side.",
+    "Tilt it under a lamp. If it's still wet, tick Can't tell.",
+    "Look closely at the top, from end to end.",
+    "Rest a dry fingertip on one corner for two seconds.",
+    "Rub the top, and go by feel. This spoils the surface.",
+    "Peel it off the paper, and break it beside your ear.",
+    "Let a piece melt on your tongue, without chewing.",
+  ]
+}
+
 test "the instruction to break the strip can't be read ahead of its turn" {
   tab = open_tab("/")
   pass_over(tab, 6)

@@ -37,6 +37,9 @@ pub fn Slip.for_used_strip() -> Slip {
 
 // Whether a check is on show, because it has been answered or is being asked.
 pub fn Slip.is_open(self, check: Check) -> Bool {
+  claim result
+    == (next_check(@answers) == check or any answer in @answers { answer.check() == check })
+
   next_check(@answers) == check or @answers.any(answer => answer.check() == check)
 }
 
@@ -68,6 +71,9 @@ pub fn Slip.tick(edit self, answer: Answer) {
   }
 
   claim @wear().rank >= old @wear().rank
+
+  // Only the check that's asked next can add to the wear.
+  claim @wear() == old @wear() or (next_check(@answers) is some(asked) and @wear() == asked.leaves)
 
   check = answer.check()
   if not @is_open(check) or @answers.has(answer) { return }
@@ -112,6 +118,15 @@ fn after_ticks(take slip: Slip, ticks: [Answer]) -> Slip {
   }
 
   later
+}
+
+// A slip that asked everything from memory would keep that rule too. So a blank slip can be
+// inspected, and a check that's made on the strip is followed by another that is.
+pub proof fn first_time_through_is_on_the_strip(slip: Slip, answer: Answer, later: Slip) {
+  require slip.can_inspect(answer.check()) and next_check(slip.answers) == answer.check()
+  require after_tick(slip, answer) returns _ and later == after_tick(slip, answer)
+  claim every check: Check { Slip().can_inspect(check) }
+  claim if next_check(later.answers) is some(asked) { later.can_inspect(asked) }
 }
 
 // The slip has gone past this check, though the answers before it called for it.
