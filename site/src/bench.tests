@@ -1,4 +1,5 @@
 import json
+import random
 import test_tabs { BrowserTab, css, open_tab, wait }
 import ./helpers { answer, asked, change_to, pass_over, ticked }
 
@@ -149,4 +150,63 @@ test "the slip still works when nothing can be saved" {
   tab.set_storage_full(true)
   answer(tab, ["On a cool bench", "Late"])
   expect ticked(tab) == ["On a cool bench", "Late"]
+  expect tab.screen().contains("Your changes couldn't be saved on this device.")
+}
+
+test "a strip that's broken in one tab stays broken when the other backs out of a fresh one" {
+  (first, second) = (open_tab("/"), open_tab("/"))
+  second.click("New strip")
+  pass_over(first, 7)
+  second.click("Keep this slip")
+  change_to(second, "Thin and level")
+  expect asked(first) == ["How did it take the light?", from_memory]
+  expect asked(second) == asked(first)
+}
+
+type Deed = go_on | tick_box | choose_milk | reload | back_out | dip | garble
+
+fn act(tab: BrowserTab, deed: Deed, pick: Int) {
+  match deed {
+    :go_on => for _ in 0..4 {
+      if not asked(tab).is_empty() { pass_over(tab, 1) }
+    }
+    :tick_box => {
+      labels = tab.texts(css(".signs b"))
+      change_to(tab, labels[pick % labels.size])
+    }
+    :choose_milk => tab.click("Milk")
+    :reload => tab.reload()
+    :back_out | :dip => {
+      tab.click("New strip")
+      tab.click(if deed == :dip { "I've dipped it" } else { "Keep this slip" })
+    }
+    :garble => tab.store(:local, "test-strip-key", "garbled")
+  }
+}
+
+fn says_any(tab: BrowserTab, phrases: [Str]) -> Bool {
+  tab.texts(css(".method")).any(method => phrases.any(phrase => method.contains(phrase)))
+}
+
+// This goes only by the words that she's shown, and knows nothing of how wear is kept.
+test "whatever she does in two tabs, she's never told to inspect a spoiled strip" {
+  set_time_limit(120s)
+  (first, second) = (open_tab("/"), open_tab("/"))
+  var rng = random.new(each(1, 2, 3, 4)), is_spoiled = false
+  for _ in 0..40 {
+    // Half her deeds are to go on, so that she often gets as far as spoiling a strip.
+    deed = if rng.below(2) == 0 { Deed.go_on } else { Deed.all[rng.below(Deed.all.size)] }
+    pick = rng.below(100)
+    act(if rng.below(2) == 0 { first } else { second }, deed, pick)
+    if deed == :dip { is_spoiled = false }
+    if deed == :garble or says_any(first, ["Rub the top", "break it", "on your tongue"]) {
+      is_spoiled = true
+    }
+
+    expect says_any(first, [
+      "Leave it", "Count from", "Lift it", "Tilt it", "Look closely", "Rest a dry",
+    ]) != is_spoiled
+    expect second.texts(css(".method")) == first.texts(css(".method"))
+    expect ticked(second) == ticked(first)
+  }
 }
