@@ -94,6 +94,8 @@ fn nearest(answers: [Answer]) -> List<Cause> {
   prove every cause: Cause { overall.has(cause) == fits_best(cause, answers) }
   prove every cause: Cause { fitting_last.has(cause) == fits_last(cause, answers) }
   prove every cause: Cause { for_last.has(cause) == best_explains_last(cause, answers) }
+
+  // Some cause fits any one answer, so for_last is never empty.
   proof some_cause_explains(last, answers)
   prove not fitting_last.is_empty()
   prove for_last.has(for_last[0]) and fits_last(for_last[0], answers)

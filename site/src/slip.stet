@@ -112,6 +112,7 @@ fn after_ticks(take slip: Slip, ticks: [Answer]) -> Slip {
 
   var later = copy slip
   for answer in ticks {
+    // No tick takes wear away, so no run of them does.
     invariant later.wear().rank >= slip.wear().rank
 
     later.tick(answer)
@@ -142,6 +143,8 @@ pub proof fn no_needed_check_is_missed(slip: Slip, answer: Answer, later: Slip, 
   claim not is_missed(Slip(), check)
   claim if not is_missed(slip, check) { not is_missed(later, check) }
 
+  // Up to the tick, a check has the same answers before it as it had. After a change, each later
+  // one has them all before it, so next_check's claims apply.
   if check.number() <= answer.check().number() {
     cut_twice(slip.answers, answer.check(), check)
     prove later.answers_before(check) == slip.answers_before(check)
@@ -150,6 +153,7 @@ pub proof fn no_needed_check_is_missed(slip: Slip, answer: Answer, later: Slip, 
   }
 }
 
+// Clearing the later answers doesn't alter those before an earlier check.
 proof fn cut_twice(answers: [Answer], late: Check, early: Check) {
   require early.number() <= late.number()
 
