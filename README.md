@@ -18,18 +18,29 @@ server. These need Node 22.15 or later:
 
 ## The rules, and what's proved
 
-The proofs are about the functions behind the page. That the page shows what those decide, and in
-the right words, is only tested.
+The proofs are about the functions behind the page, and about when the page may change what's saved.
+That the page shows what those functions decide, and in the right words, is only tested.
 
 1. **You're never asked to inspect a surface after being told to rub or break it.** If you go back,
    the earlier checks are asked from memory. *Proved:* answers are only taken in the order of the
    checks, and once the rub, the snap or the melt has been shown, every earlier check says "From
-   memory only" in place of its instruction, whatever is ticked next. *Tested:* that this outlasts a
-   reload, and that nothing is asked from memory the first time through.
+   memory only" in place of its instruction, whatever is ticked next. The first time through, no
+   check is asked from memory. *Tested:* that this holds across reloads, and between two tabs.
+   - **Only "I've dipped it" makes the strip whole again.** *Proved:* no tick or choice of chocolate
+     takes wear away, the page starts a fresh strip only after that button's dialog is accepted, and
+     it writes to storage only through `bench.save`. That relies on Stet's experimental model of a
+     page. *Tested:* that `save`, which is one line, does no more than apply the change.
+   - **A saved slip that can't be read or believed counts as a used-up strip.** *Proved:* it's
+     replaced by one that asks everything but the melt from memory. *Checked on every read:* that
+     the answers are in order, and that the saved wear covers them. *Tested:* which texts are
+     refused, that the page then uses the replacement, and that its own saves are read back.
+   - **Where this stops:** if the browser refuses a save, the page says so and carries on, but a
+     reload goes back to the last slip that was saved. Erased storage looks like a first visit, and
+     a slip that's been edited by hand is believed if it passes those checks.
 2. **"Can't tell" eliminates nothing.** *Proved,* and so is this: a cause stands exactly when the
    key says that it can show every sign that's ticked.
 3. **If several causes remain, the slip shows them all.** *Proved:* while any cause stands, the
-   finding is exactly those that do.
+   finding is exactly those that do, in the margin's order.
 4. **Changing an answer clears only the answers after it.** *Proved,* and ticking the same box again
    changes nothing.
 5. **The stamp agrees with the causes.** *Proved:* it's "No" just when every remaining cause ruins
@@ -39,19 +50,35 @@ the right words, is only tested.
    and you couldn't judge the melt, the slip names them all, but says to keep the bowl and taste a
    fresh strip before you follow their remedies. *Proved:* the stamp is never "No" unless you tasted
    something wrong. A slip can't end with a ruinous cause standing unless the melt was asked, nor if
-   the piece melted cleanly. "Nothing wrong" never stands beside a ticked defect.
+   the piece melted cleanly. "Nothing wrong" stands just when no defect is ticked. *Tested:* if it's
+   ruled out but comes nearest, you're told not to use the bowl until a fresh strip has passed.
 7. **A chilled strip tells less,** since cold makes any chocolate firm. When "Fridge or damp air" is
    ticked, "Dry and hard", "Smooth" and "Sharp snap" rule out none of Too little seed, Overheating
    and Stray fat or oil, so the slip may need more checks. After any other answer to the first
    question, including "Can't tell", they count as usual. *Proved:* on a chilled strip those answers
    are never held against those causes, and each is in the finding unless another answer rules it
    out. *Tested:* that a hard strip counts as usual when it isn't known to be chilled.
-8. **A check that wouldn't help choose a cause is skipped,** so the strip may survive. *Proved,* for
-   every check but the setting time: it's "Not needed" just when none of its answers would rule out
-   one remaining cause and keep another, except that the melt is needed while a ruinous cause stands.
+8. **A check that wouldn't help choose a cause is skipped,** so the strip may survive. *Proved:* a
+   check is needed just when one of its answers would rule out one remaining cause and keep another,
+   except that the melt is always needed while a ruinous cause stands, and the setting time never is
+   after a fridge or a warm spot. The slip asks the first needed check after its last answer, and
+   ends just when there's none. No tick or change makes it miss a needed check, though a slip that
+   was saved under an older key may already have missed one.
+9. **If no cause fits, the nearest are named.** *Proved:* they're exactly those with the fewest
+   answers against them, and those with the fewest among the causes that fit the last answer. So
+   every finding names a cause that fits the last answer. What's listed against a cause is just the
+   answers that rule it out.
+10. **A check is suggested for a fresh strip only if it could help.** *Proved:* the suggestions are
+    exactly the checks where you ticked "Can't tell" and that, on a strip from the bench, could rule
+    out one remaining cause and keep another. They're in the order of the checks.
 
-It's only tested that each cause can be the sole finding, when the setting time is skipped, which
-causes come nearest when none fits, and the remedies, temperatures, drawings, saving and layout.
+These proofs take the key's table as given. *Proved* of the table: every cause can show some sign at
+each check, none hides behind another, and the melt tastes wrong just for the ruinous ones. Its 330
+cells are *tested* against a copy in key.tests that's arranged by sign. That catches a cell that
+changes by accident, but not one that was wrong from the start.
+
+It's only tested that each cause can be the sole finding, and so are the "ticked before" reminders,
+the remedies, temperatures, drawings and layout.
 
 The key itself is common kitchen knowledge, and hasn't been tried against real strips. It assumes one
 fault at a time. If your chocolate's packet gives other temperatures, go by those.
@@ -64,6 +91,8 @@ fault at a time. If your chocolate's packet gives other temperatures, go by thos
 - A cleared answer is marked "ticked before", as the evidence may be gone. That rules nothing out.
 - A saved slip keeps its ticks, and is judged by today's key. So it may go on to a further check, or
   mark an earlier one "Not asked".
+- If the saved slip can't be read, even while the page is open, its ticks and the kind of chocolate
+  are lost. The slip says so until you start a new strip.
 - The checks that are suggested for a fresh strip suppose that it will set on the bench.
 - If the answers rule out every cause, the slip says so. It shows the nearest, and what's against each.
 
@@ -74,7 +103,7 @@ It's all in site/src.
 | | |
 |-|-|
 | The knowledge | `causes`, `checks`, `signs`, `key`, `chocolate`, `wording`, `remedies` |
-| The rules | `evidence`, `slip`, `finding` |
+| The rules | `evidence`, `slip`, `finding`, `bench_record` |
 | The state | `bench` |
 | The views | `app`, `particulars`, `questions`, `tick_box`, `margin`, `report`, `fresh_strip` |
 | The drawings | `surface`, `swatch`, `specimen`, `curve` |
