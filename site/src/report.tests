@@ -106,6 +106,20 @@ test "if Nothing wrong only comes nearest, she's told not to use the bowl yet" {
   expect tab.texts(css("article li")).first() == "Use it now."
 }
 
+test "while a fault stands beside Nothing wrong, she's told not to use the bowl yet" {
+  tab = open_tab("/")
+  pass_over(tab, 9)
+  expect tab.texts(css("article li")).first() == "Don't use it until a fresh strip has passed."
+}
+
+test "a chilled strip that passes doesn't clear the bowl for use" {
+  tab = open_tab("/")
+  answer(tab, ["Fridge or damp air", "Thin and level", "Even shine", "One even colour"])
+  answer(tab, ["Dry and hard", "Smooth", "Sharp snap", "Slow and creamy"])
+  expect tab.has_text(css(".caution"), "set one on the bench before you use the bowl")
+  expect tab.texts(css("article li")).first() == "Don't use it until a fresh strip has passed."
+}
+
 test "changing an answer withdraws the finding" {
   tab = open_tab("/")
   answer(tab, ["On a cool bench", "Very late", "Pale streaks"])
