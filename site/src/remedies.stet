@@ -2,6 +2,9 @@
 // only ever asks for a fresh one.
 import ./causes { Cause }
 import ./chocolate { Chocolate }
+import ./evidence { Answer, standing }
+
+const use_it_now = "Use it now."
 
 pub table explanation(cause: Cause) -> Str {
   :in_temper     => "The chocolate is in temper. It has enough of the right crystals to set glossy and hard."
@@ -16,12 +19,21 @@ pub table explanation(cause: Cause) -> Str {
   :scorched      => "Some of it got hot enough to burn the cocoa, milk or sugar."
 }
 
-// A cause that isn't exact only comes nearest, and has some answer against it.
-pub fn steps(cause: Cause, chocolate: Chocolate, is_exact: Bool) -> List<Text> {
+// What to do with the bowl, which depends on how sure the answers make this cause.
+pub fn steps(cause: Cause, chocolate: Chocolate, answers: [Answer]) -> List<Text> {
+  // She's told to use the bowl just when a strip that wasn't chilled has ruled out every fault.
+  spec has_passed = not answers.has(:saw(:fridge))
+    and every other: Cause { standing(answers).has(other) == (other == :in_temper) }
+  claim result.has(use_it_now) == (cause == :in_temper and has_passed)
+
   working = chocolate.working.in_both()
   match cause {
     :in_temper => [
-      if is_exact { "Use it now." } else { "Don't use it until a fresh strip has passed." },
+      if not standing(answers).is_empty() {
+        use_it_now
+      } else {
+        "Don't use it until a fresh strip has passed."
+      },
       "Hold it at {working}, and stir it every few minutes.",
     ]
     :warm_room => [

@@ -98,7 +98,7 @@ view Remedy(cause: Cause, found: Finding) {
     }
     <p class="caption">"The bowl, now"</p>
     <ol>
-      for step in remedies.steps(cause, bench.chocolate, found.is_exact) { <li>{step}</li> }
+      for step in remedies.steps(cause, bench.chocolate, bench.slip.answers) { <li>{step}</li> }
     </ol>
     <p class="caption">"Afterwards"</p>
     <p class="prospects" class.lost={not cause.can_retemper}>{remedies.prospects(cause)}</p>
