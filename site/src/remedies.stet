@@ -2,7 +2,7 @@
 // only ever asks for a fresh one.
 import ./causes { Cause }
 import ./chocolate { Chocolate }
-import ./evidence { Answer, standing }
+import ./evidence { Answer, is_chilled, standing }
 
 const use_it_now = "Use it now."
 
@@ -26,14 +26,11 @@ pub fn steps(cause: Cause, chocolate: Chocolate, answers: [Answer]) -> List<Text
     and every other: Cause { standing(answers).has(other) == (other == :in_temper) }
   claim result.has(use_it_now) == (cause == :in_temper and has_passed)
 
+  is_ready = standing(answers) == [Cause.in_temper] and not is_chilled(answers)
   working = chocolate.working.in_both()
   match cause {
     :in_temper => [
-      if not standing(answers).is_empty() {
-        use_it_now
-      } else {
-        "Don't use it until a fresh strip has passed."
-      },
+      if is_ready { use_it_now } else { "Don't use it until a fresh strip has passed." },
       "Hold it at {working}, and stir it every few minutes.",
     ]
     :warm_room => [
