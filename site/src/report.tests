@@ -210,3 +210,29 @@ test "if every cause that remains ruins the bowl, she isn't sent to try them in 
     expect verdict(tab) == [cause, "No"] and tab.count(css(".taste-first")) == 0
   }
 }
+
+const taste_first =
+  "Keep the bowl, and taste a fresh strip. Go on only if that confirms this fault."
+
+test "a ruinous cause that only comes nearest has to be confirmed by taste" {
+  tab = open_tab("/")
+  answer(tab, ["On a cool bench", "Late", "Thick and ridged"])
+  if each(true, false) {
+    answer(tab, ["Even shine"])
+  } else {
+    answer(tab, ["Dull in places", "Slow and creamy"])
+  }
+
+  expect verdict(tab) == ["No one cause fits every answer", "Not certain"]
+  expect tab.texts(css("article:has(.lost) li")).first() == taste_first
+}
+
+test "a ruinous cause that stands beside a harmless one has to be confirmed by taste" {
+  tab = open_tab("/")
+  answer(tab, ["On a cool bench", "Very late", "One even colour", "Soft or melting", "Greasy"])
+  pass_over(tab, 2)
+  expect tab.texts(css("article:has(.lost) li"))[..2]
+    == [taste_first, "Add no more seed, since it would be wasted."]
+  change_to(tab, "Oily or waxy")
+  expect tab.texts(css("article li")).first() == "Add no more seed, since it would be wasted."
+}
