@@ -3,8 +3,12 @@
 import ./causes { Cause }
 import ./chocolate { Chocolate }
 import ./evidence { Answer, is_chilled, standing }
+import ./finding { conclude }
 
 const use_it_now = "Use it now."
+
+const taste_first =
+  "Keep the bowl, and taste a fresh strip. Go on only if that confirms this fault."
 
 pub table explanation(cause: Cause) -> Str {
   :in_temper     => "The chocolate is in temper. It has enough of the right crystals to set glossy and hard."
@@ -25,6 +29,17 @@ pub fn steps(cause: Cause, chocolate: Chocolate, answers: [Answer]) -> List<Text
   spec has_passed = not answers.has(:saw(:fridge))
     and every other: Cause { standing(answers).has(other) == (other == :in_temper) }
   claim result.has(use_it_now) == (cause == :in_temper and has_passed)
+
+  // She's never told to give up a bowl for a fault that she hasn't tasted. The remedy begins by
+  // sending her to taste, unless the finding says that above all its remedies.
+  spec is_tasted = any answer in answers {
+    (cause, answer) is (:stray_fat, :saw(:oily))
+      | (:moisture, :saw(:gritty))
+      | (:scorched, :saw(:burnt))
+  }
+
+  claim (result.first() == taste_first)
+    == not (cause.can_retemper or is_tasted or conclude(answers).needs_tasting)
 
   is_ready = standing(answers) == [Cause.in_temper] and not is_chilled(answers)
   working = chocolate.working.in_both()
