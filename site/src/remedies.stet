@@ -42,6 +42,17 @@ pub fn steps(cause: Cause, chocolate: Chocolate, answers: [Answer]) -> List<Text
     == not (cause.can_retemper or is_tasted or conclude(answers).needs_tasting)
 
   is_ready = standing(answers) == [Cause.in_temper] and not is_chilled(answers)
+  remedy = remedy_for(cause, chocolate, is_ready)
+  fits_the_melt = answers.any(
+    answer => answer is :saw(sign) and sign.check == :melt and not answer.rules_out(cause, answers)
+  )
+  if cause.can_retemper or fits_the_melt or conclude(answers).needs_tasting { return remedy }
+
+  caution: List<Text> = [taste_first]
+  caution + remedy
+}
+
+fn remedy_for(cause: Cause, chocolate: Chocolate, is_ready: Bool) -> List<Text> {
   working = chocolate.working.in_both()
   match cause {
     :in_temper => [

@@ -8,6 +8,9 @@ fn verdict(tab: BrowserTab) -> List<Text> { tab.texts(css("#finding h3, .stamp s
 
 const keep_the_bowl = "Keep the bowl, and taste a fresh strip first. The remedies below apply only if that confirms the fault."
 
+const taste_first =
+  "Keep the bowl, and taste a fresh strip. Go on only if that confirms this fault."
+
 test "a dull, streaked strip is short of seed, and is never rubbed or broken" {
   tab = open_tab("/")
   tab.click("Milk")
@@ -48,8 +51,7 @@ test "when several causes remain, each is shown with its remedy" {
   expect verdict(tab) == ["2 causes remain", "Not certain"]
   expect tab.texts(css("#finding h4")) == ["Overheating", "Stray fat or oil"]
   expect tab.texts(css(".ringed")) == ["Overheating", "Stray fat or oil"]
-  expect tab.texts(css("article li:first-child"))
-    == ["Take the bowl off the heat.", "Add no more seed, since it would be wasted."]
+  expect tab.texts(css("article li:first-child")) == ["Take the bowl off the heat.", taste_first]
   expect tab.has_text(css(".approach"), "Begin there") and tab.count(css(".taste-first")) == 0
   expect tab.texts(css(".doubts"))
     == ["On a fresh strip, you could narrow it down by: the snap, the melt."]
@@ -210,9 +212,6 @@ test "if every cause that remains ruins the bowl, she isn't sent to try them in 
     expect verdict(tab) == [cause, "No"] and tab.count(css(".taste-first")) == 0
   }
 }
-
-const taste_first =
-  "Keep the bowl, and taste a fresh strip. Go on only if that confirms this fault."
 
 test "a ruinous cause that only comes nearest has to be confirmed by taste" {
   tab = open_tab("/")
