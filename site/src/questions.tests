@@ -88,6 +88,12 @@ test "a check that could only rule out the last cause isn't said to rule out not
   expect tab.texts(css("#check-snap em")) == ["Not needed: it wouldn't help choose a cause"]
 }
 
+test "a check that's left because no cause fits isn't said to be no help" {
+  tab = open_tab("/")
+  answer(tab, ["On a cool bench", "In patches", "Thick and ridged"])
+  expect tab.texts(css("#check-melt em")) == ["Not asked: no cause fits the answers above"]
+}
+
 test "the keyboard goes on from the next question" {
   tab = open_tab("/")
   answer(tab, ["On a cool bench"])
