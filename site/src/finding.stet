@@ -1,7 +1,7 @@
 // What a finished slip concludes.
 import ./causes { Cause }
 import ./checks { Check }
-import ./evidence { Answer, ruled_out_by, standing }
+import ./evidence { Answer, reason_to_skip, ruled_out_by, standing }
 import ./key { tells_apart }
 import ./signs { Sign }
 
@@ -164,6 +164,19 @@ spec fn would_narrow(check: Check, causes: [Cause]) -> Bool {
 pub proof fn last_answer_is_never_ignored(answers: [Answer]) {
   require not answers.is_empty()
   claim any cause in conclude(answers).causes { fits_last(cause, answers) }
+}
+
+// A check is only said to be no help if it couldn't part any two of the causes that the answers so
+// far would name, even those that only come nearest.
+pub proof fn no_help_is_never_said_falsely(
+  answers: [Answer],
+  sign: Sign,
+  one: Cause,
+  other: Cause,
+) {
+  require reason_to_skip(sign.check, answers) == :no_difference
+  require conclude(answers).causes.has(one) and conclude(answers).causes.has(other)
+  claim Answer.saw(sign).rules_out(one, answers) == Answer.saw(sign).rules_out(other, answers)
 }
 
 // Only her own tongue can condemn a bowl. A melt that she couldn't judge counts for nothing.
