@@ -70,6 +70,7 @@ pub fn ruled_out_by(answers: [Answer], cause: Cause) -> Answer? {
 pub table Skip  | reason: Str {
   no_difference | "Not needed: it wouldn't help choose a cause"
   unfair_timing | "Skipped: timing only counts on a cool bench"
+  no_cause_left | "Not asked: no cause fits the answers above"
 }
 
 // Why a check isn't worth making after these answers, or none if it is.
@@ -80,6 +81,7 @@ pub fn reason_to_skip(check: Check, answers: [Answer]) -> Skip? {
   }
 
   causes = standing(answers)
+  if causes.is_empty() { return :no_cause_left }
 
   // She is asked to taste before a bowl is written off, even if only one cause is left.
   if check == :melt and causes.any(cause => not cause.can_retemper) { return none }
@@ -109,8 +111,10 @@ pub proof fn skipped_just_when_not_needed(answers: [Answer], check: Check) {
   spec reason = reason_to_skip(check, answers)
   claim (reason is none) == is_needed(check, answers)
   claim (reason == :unfair_timing) == would_mislead(check, answers)
-  claim (reason == :no_difference)
-    == not (is_needed(check, answers) or would_mislead(check, answers))
+
+  spec parts_nothing = not (is_needed(check, answers) or would_mislead(check, answers))
+  claim (reason == :no_difference) == (parts_nothing and not standing(answers).is_empty())
+  claim (reason == :no_cause_left) == (parts_nothing and standing(answers).is_empty())
 }
 
 // A check is due if it's needed, and comes after all those that have been answered.
