@@ -33,3 +33,12 @@ test "random use never breaks the page" {
   set_time_limit(120s)
   open_tab("/").run_random_steps(150)
 }
+
+const site_styles: Str = embed "../style.css"
+
+// These rules reach Stet's own parts too, such as a notice, whose text is pale.
+test "a site-wide rule that lays down paper also sets the ink" {
+  on_paper = site_styles.split('}').list().filter(rule => rule.contains("background: var(--paper"))
+  expect not on_paper.is_empty()
+  for rule in on_paper { expect rule.contains(" color: var(--print)") }
+}
