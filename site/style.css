@@ -39,10 +39,12 @@ body {
 button:not(.plain, .primary) {
   border: 1px solid var(--print-faint);
   background: var(--paper-bright);
+  color: var(--print);
 }
 
 dialog {
   background: var(--paper);
+  color: var(--print);
 }
 
 h1, h2, h3, h4, p, ol, ul, figure {
