@@ -42,6 +42,17 @@ test "backing out of a fresh strip keeps the slip" {
   expect ticked(tab) == ["On a cool bench"] and tab.texts(css(".serial")) == ["No. 0001"]
 }
 
+test "a fresh strip can be started whatever number was saved" {
+  tab = open_tab("/")
+  pass_over(tab, 1)
+  text = tab.stored(:local, "test-strip-key") else panic("nothing was saved")
+  tab.store(:local, "test-strip-key", text.replace(":1,", ":{Int.max_value()},"))
+  expect tab.texts(css(".serial")) == ["No. {Int.max_value()}"]
+  tab.click("New strip")
+  tab.click("I've dipped it")
+  expect ticked(tab).is_empty() and tab.texts(css(".serial")) == ["No. 0001"]
+}
+
 test "two tabs share one strip" {
   (first, second) = (open_tab("/"), open_tab("/"))
   pass_over(first, 7)
