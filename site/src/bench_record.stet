@@ -42,6 +42,8 @@ pub fn restore(text: Str) -> Bench {
 pub type Change = tick(Answer) | choose(Chocolate) | fresh_strip(dipped_at: Moment)
 
 pub fn Bench.apply(edit self, change: Change) {
+  claim never panics
+
   // Only a fresh strip takes any wear away.
   claim if change is :fresh_strip(_) {
     @slip.answers.is_empty() and @slip.wear() == :intact
