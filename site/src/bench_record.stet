@@ -59,7 +59,8 @@ pub fn Bench.apply(edit self, change: Change) {
     :choose(kind) => @chocolate = kind
     :fresh_strip(dipped_at) => {
       @slip = Slip()
-      @strip_number += 1
+      // Like a numbering stamp, it rolls over.
+      @strip_number = @strip_number.checked_add(1) else 1
       @dipped_at = dipped_at
       @was_slip_lost = false
     }
