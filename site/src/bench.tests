@@ -115,6 +115,15 @@ test "a lost slip's strip can't be inspected until she has dipped another" {
   expect tab.count(css(".lost-slip")) == 0 and tab.texts(css(".condition")) == ["still whole"]
 }
 
+test "a slip that's erased while the page is open doesn't mend the strip" {
+  tab = open_tab("/")
+  pass_over(tab, 7)
+  tab.store(:local, "test-strip-key", none, is_heard: each(true, false))
+  change_to(tab, "Fridge or damp air")
+  if each(true, false) { tab.reload() }
+  expect asked(tab) == ["How did the coat lie?", from_memory] and tab.count(css(".lost-slip")) == 1
+}
+
 test "a first visit isn't taken for a lost slip" {
   tab = open_tab("/")
   if each(true, false) { tab.click("Milk") }
