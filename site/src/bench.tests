@@ -183,7 +183,7 @@ test "a strip that's broken in one tab stays broken when the other backs out of 
   expect asked(second) == asked(first)
 }
 
-type Deed = go_on | tick_box | choose_milk | reload | back_out | dip | garble
+type Deed = go_on | tick_box | choose_milk | reload | back_out | dip | garble | erase
 
 fn act(tab: BrowserTab, deed: Deed, pick: Int) {
   match deed {
@@ -201,6 +201,7 @@ fn act(tab: BrowserTab, deed: Deed, pick: Int) {
       tab.click(if deed == :dip { "I've dipped it" } else { "Keep this slip" })
     }
     :garble => tab.store(:local, "test-strip-key", "garbled")
+    :erase => tab.store(:local, "test-strip-key", none)
   }
 }
 
@@ -217,9 +218,11 @@ test "whatever she does in two tabs, she's never told to inspect a spoiled strip
     // Half her deeds are to go on, so that she often gets as far as spoiling a strip.
     deed = if rng.below(2) == 0 { Deed.go_on } else { Deed.all[rng.below(Deed.all.size)] }
     pick = rng.below(100)
+    is_lost =
+      deed == :garble or (deed == :erase and first.stored(:local, "test-strip-key") is not none)
     act(if rng.below(2) == 0 { first } else { second }, deed, pick)
     if deed == :dip { is_spoiled = false }
-    if deed == :garble or says_any(first, ["Rub the top", "break it", "on your tongue"]) {
+    if is_lost or says_any(first, ["Rub the top", "break it", "on your tongue"]) {
       is_spoiled = true
     }
 
