@@ -5,7 +5,12 @@ import ./bench_record { Bench, Change, restore }
 import ./chocolate { Chocolate }
 import ./evidence { Answer, next_check, standing }
 
-live saved = storage.slot("test-strip-key", Bench {}, from_text: read_saved)
+live saved = storage.slot(
+  "test-strip-key",
+  Bench {},
+  from_text: read_saved,
+  on.outside_change: check_for_loss(),
+)
 
 // This is never none, since the slot would then give a blank slip for a whole strip.
 fn read_saved(text: Str) -> Bench? { restore(text) }
@@ -23,6 +28,11 @@ pub fn tick(answer: Answer) { save(:tick(answer)) }
 pub fn choose(kind: Chocolate) { save(:choose(kind)) }
 
 pub fn start_fresh_strip() { save(:fresh_strip(Clock.now())) }
+
+// Erasing the slip doesn't mend the strip.
+fn check_for_loss() {
+  if @saved.found is none { save(:lose_track) }
+}
 
 // Every change goes through here, as the claims in app.stet require.
 fn save(change: Change) { @saved.change(bench => bench.apply(change)) }

@@ -39,7 +39,7 @@ pub fn restore(text: Str) -> Bench {
   Bench { slip: Slip.for_used_strip(), was_slip_lost: true }
 }
 
-pub type Change = tick(Answer) | choose(Chocolate) | fresh_strip(dipped_at: Moment)
+pub type Change = tick(Answer) | choose(Chocolate) | fresh_strip(dipped_at: Moment) | lose_track
 
 pub fn Bench.apply(edit self, change: Change) {
   claim never panics
@@ -52,7 +52,8 @@ pub fn Bench.apply(edit self, change: Change) {
   }
 
   claim if change is :choose(_) { identical(@slip, old @slip) }
-  claim @was_slip_lost == (old @was_slip_lost and change is not :fresh_strip(_))
+  claim if change is :lose_track { @slip.wear() == :tasted }
+  claim @was_slip_lost == (change is :lose_track or (old @was_slip_lost and change is not :fresh_strip(_)))
 
   match change {
     :tick(answer) => @slip.tick(answer)
@@ -63,6 +64,10 @@ pub fn Bench.apply(edit self, change: Change) {
       @strip_number = @strip_number.checked_add(1) else 1
       @dipped_at = dipped_at
       @was_slip_lost = false
+    }
+    :lose_track => {
+      @slip = Slip.for_used_strip()
+      @was_slip_lost = true
     }
   }
 }
