@@ -173,6 +173,21 @@ test "the slip still works when nothing can be saved" {
   expect tab.screen().contains("Your changes couldn't be saved on this device.")
 }
 
+test "a strip that was broken while saves were refused stays broken after a reload" {
+  tab = open_tab("/")
+  saved_ticks = each(3, 0)
+  pass_over(tab, saved_ticks)
+  tab.set_storage_full(true)
+  pass_over(tab, 7 - saved_ticks)
+  tab.set_storage_full(each(true, false))
+  tab.reload()
+  tab.reload()
+  expect ticked(tab).size == saved_ticks
+  pass_over(tab, 3 - saved_ticks)
+  expect asked(tab) == ["How did it take the light?", from_memory]
+  expect tab.count(css(".lost-slip")) == 1
+}
+
 test "a strip that's broken in one tab stays broken when the other backs out of a fresh one" {
   (first, second) = (open_tab("/"), open_tab("/"))
   second.click("New strip")
