@@ -200,6 +200,11 @@ test "a strip that's broken in one tab stays broken when the other backs out of 
 
 type Deed = go_on | tick_box | choose_milk | reload | back_out | dip | garble | erase
 
+// Half her deeds are to go on, so that she often gets as far as spoiling a strip.
+fn draw_deed(edit rng: random.Rng) -> Deed {
+  if rng.below(2) == 0 { Deed.go_on } else { Deed.all[rng.below(Deed.all.size)] }
+}
+
 fn act(tab: BrowserTab, deed: Deed, pick: Int) {
   match deed {
     :go_on => for _ in 0..4 {
@@ -224,27 +229,57 @@ fn says_any(tab: BrowserTab, phrases: [Str]) -> Bool {
   tab.texts(css(".method")).any(method => phrases.any(phrase => method.contains(phrase)))
 }
 
+fn asks_to_spoil(tab: BrowserTab) -> Bool {
+  says_any(tab, ["Rub the top", "break it", "on your tongue"])
+}
+
+fn asks_to_inspect(tab: BrowserTab) -> Bool {
+  says_any(tab, ["Leave it", "Count from", "Lift it", "Tilt it", "Look closely", "Rest a dry"])
+}
+
 // This goes only by the words that she's shown, and knows nothing of how wear is kept.
 test "whatever she does in two tabs, she's never told to inspect a spoiled strip" {
   set_time_limit(120s)
   (first, second) = (open_tab("/"), open_tab("/"))
   var rng = random.new(each(1, 2, 3, 4)), is_spoiled = false
   for _ in 0..40 {
-    // Half her deeds are to go on, so that she often gets as far as spoiling a strip.
-    deed = if rng.below(2) == 0 { Deed.go_on } else { Deed.all[rng.below(Deed.all.size)] }
+    deed = draw_deed(edit rng)
     pick = rng.below(100)
     is_lost =
       deed == :garble or (deed == :erase and first.stored(:local, "test-strip-key") is not none)
     act(if rng.below(2) == 0 { first } else { second }, deed, pick)
     if deed == :dip { is_spoiled = false }
-    if is_lost or says_any(first, ["Rub the top", "break it", "on your tongue"]) {
-      is_spoiled = true
-    }
+    if is_lost or asks_to_spoil(first) { is_spoiled = true }
 
-    expect says_any(first, [
-      "Leave it", "Count from", "Lift it", "Tilt it", "Look closely", "Rest a dry",
-    ]) != is_spoiled
+    expect asks_to_inspect(first) != is_spoiled
     expect second.texts(css(".method")) == first.texts(css(".method"))
     expect ticked(second) == ticked(first)
+  }
+}
+
+test "whichever saves are refused, a tab that has spoiled a strip never asks to inspect it" {
+  set_time_limit(120s)
+  (tab, other) = (open_tab("/"), open_tab("/"))
+  var rng = random.new(each(1, 2, 3, 4)), is_spoiled = false
+  for _ in 0..40 {
+    tab.set_storage_full(rng.below(3) > 0)
+    deed = draw_deed(edit rng)
+    act(tab, deed, rng.below(100))
+    if deed == :dip {
+      is_spoiled = false
+      expect asks_to_inspect(tab) and tab.address() == "/"
+    }
+
+    if asks_to_spoil(tab) { is_spoiled = true }
+    expect not (is_spoiled and asks_to_inspect(tab))
+
+    // Either of these brings back whatever was last saved.
+    match rng.below(4) {
+      0 => tab.reload()
+      1 => other.click(if other.is_checked("White") { "Dark" } else { "White" })
+      else => {}
+    }
+
+    expect not (is_spoiled and asks_to_inspect(tab))
   }
 }
