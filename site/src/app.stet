@@ -37,7 +37,7 @@ view Page() {
     <Particulars/>
     if bench.was_slip_lost {
       <p class="lost-slip" role="alert">
-        <strong>"The saved slip couldn't be read."</strong>
+        <strong>"The latest slip couldn't be saved or read."</strong>
         " Your strip may already be rubbed or broken, so answer from memory, or press New strip."
         " Check the kind of chocolate too."
       </p>

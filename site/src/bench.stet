@@ -4,6 +4,7 @@ import storage
 import ./bench_record { Bench, Change, restore }
 import ./chocolate { Chocolate }
 import ./evidence { Answer, next_check, standing }
+import ./unsaved_wear
 
 live saved = storage.slot(
   "test-strip-key",
@@ -29,10 +30,22 @@ pub fn choose(kind: Chocolate) { save(:choose(kind)) }
 
 pub fn start_fresh_strip() { save(:fresh_strip(Clock.now())) }
 
-// Erasing the slip doesn't mend the strip.
+task recall_unsaved_wear {
+  if unsaved_wear.covers(@strip_number) { save(:lose_track) }
+}
+
+// Erasing the slip doesn't mend the strip, and nor does a save by a tab that never heard of its
+// wear.
 fn check_for_loss() {
-  if @saved.found is none { save(:lose_track) }
+  if @saved.found is none or unsaved_wear.covers(@strip_number) { save(:lose_track) }
 }
 
 // Every change goes through here, as the claims in app.stet require.
-fn save(change: Change) { @saved.change(bench => bench.apply(change)) }
+fn save(change: Change) {
+  @saved.change(bench => bench.apply(change))
+  if @saved.has_failed and @slip.wear() != :intact {
+    unsaved_wear.mark(@strip_number)
+  } else {
+    unsaved_wear.clear()
+  }
+}

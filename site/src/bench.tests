@@ -96,7 +96,7 @@ test "a saved slip that can't be read or believed is asked again from memory, an
   tab.click("White")
   tab.reload()
   expect asked(tab) == ["How did it take the light?", from_memory]
-  expect tab.has_text(css(".lost-slip"), "The saved slip couldn't be read.")
+  expect tab.has_text(css(".lost-slip"), "The latest slip couldn't be saved or read.")
   expect tab.texts(css(".condition")) == ["may be broken"]
 }
 
@@ -186,6 +186,41 @@ test "a strip that was broken while saves were refused stays broken after a relo
   pass_over(tab, 3 - saved_ticks)
   expect asked(tab) == ["How did it take the light?", from_memory]
   expect tab.count(css(".lost-slip")) == 1
+}
+
+test "a whole strip can still be inspected after a refused save and a reload" {
+  tab = open_tab("/")
+  tab.set_storage_full(true)
+  if each(true, false) {
+    pass_over(tab, 7)
+    act(tab, :dip, 0)
+  }
+
+  pass_over(tab, 5)
+  tab.reload()
+  expect asks_to_inspect(tab) and tab.count(css(".lost-slip, .from-memory")) == 0
+}
+
+test "unsaved wear isn't put on a fresh strip that another tab starts" {
+  (first, second) = (open_tab("/"), open_tab("/"))
+  first.set_storage_full(true)
+  pass_over(first, 7)
+  first.set_storage_full(false)
+  act(second, :dip, 0)
+  first.reload()
+  expect asks_to_inspect(first) and asks_to_inspect(second)
+}
+
+test "unsaved wear outlasts a save that this tab didn't hear of" {
+  tab = open_tab("/")
+  pass_over(tab, 3)
+  text = tab.stored(:local, "test-strip-key") else panic("nothing was saved")
+  tab.set_storage_full(true)
+  pass_over(tab, 4)
+  tab.set_storage_full(false)
+  tab.store(:local, "test-strip-key", text.replace("dark", "milk"), is_heard: false)
+  change_to(tab, "Thin and level")
+  expect asked(tab) == ["How did it take the light?", from_memory]
 }
 
 test "a strip that's broken in one tab stays broken when the other backs out of a fresh one" {

@@ -11,7 +11,7 @@ pub data Bench {
   strip_number: Int = 1,
   // The first strip was dipped before she opened the page, so its time isn't known.
   dipped_at: Moment? = none,
-  // This strip's first slip couldn't be read, so nobody knows how worn the strip really is.
+  // Some or all of this strip's slip was lost, so nobody knows how worn the strip really is.
   was_slip_lost: Bool = false,
 }
 
@@ -36,7 +36,7 @@ pub fn restore(text: Str) -> Bench {
     return bench
   }
 
-  Bench { slip: Slip.for_used_strip(), was_slip_lost: true }
+  Bench { slip: Slip().used_up(), was_slip_lost: true }
 }
 
 pub type Change = tick(Answer) | choose(Chocolate) | fresh_strip(dipped_at: Moment) | lose_track
@@ -52,21 +52,26 @@ pub fn Bench.apply(edit self, change: Change) {
   }
 
   claim if change is :choose(_) { identical(@slip, old @slip) }
-  claim if change is :lose_track { @slip.wear() == :tasted }
-  claim @was_slip_lost == (change is :lose_track or (old @was_slip_lost and change is not :fresh_strip(_)))
+  claim if change is :lose_track {
+    @slip.wear() == :tasted and @slip.answers == old @slip.answers
+  }
+
+  claim @was_slip_lost
+    == (change is :lose_track or (old @was_slip_lost and change is not :fresh_strip(_)))
 
   match change {
     :tick(answer) => @slip.tick(answer)
     :choose(kind) => @chocolate = kind
     :fresh_strip(dipped_at) => {
       @slip = Slip()
+
       // Like a numbering stamp, it rolls over.
       @strip_number = @strip_number.checked_add(1) else 1
       @dipped_at = dipped_at
       @was_slip_lost = false
     }
     :lose_track => {
-      @slip = Slip.for_used_strip()
+      @slip = @slip.used_up()
       @was_slip_lost = true
     }
   }

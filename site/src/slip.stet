@@ -28,11 +28,11 @@ pub fn Slip.new() -> Slip {
   Slip { answers: [], wear_at_last_tick: :intact, remembered: [] }
 }
 
-// A blank slip for a strip that anything may have been done to.
-pub fn Slip.for_used_strip() -> Slip {
-  claim result.answers.is_empty() and result.wear() == :tasted
+// The same slip, for a strip that anything may have been done to.
+pub fn Slip.used_up(take self) -> Slip {
+  claim result.answers == @answers and result.wear() == :tasted
 
-  Slip { answers: [], wear_at_last_tick: :tasted, remembered: [] }
+  Slip { ..self, wear_at_last_tick: :tasted }
 }
 
 // Whether a check is on show, because it has been answered or is being asked.
