@@ -3,10 +3,11 @@
 An inspection slip that finds a tempering fault from one test strip. It asks how the strip set and
 looks, then how it feels, and only at the end how it snaps and melts.
 
-Choose your chocolate, and tick what you find. Causes are ruled through in the margin, each with
-the answer that did it. The finished slip names the likely fault, says what to do with the bowl now,
-and is stamped with whether the chocolate can be tempered again. Tick another box to change an
-answer, or press **New strip** to start again. The slip is kept in your browser, and can be printed.
+Choose your chocolate, and tick what you find. Causes are ruled through in the margin, and a wide
+window shows the answer that did it. The finished slip names the likely fault, says what to do with
+the bowl now, and is stamped with whether the chocolate can be tempered again. Tick another box to
+change an answer, or press **New strip** to start again. The slip is kept in your browser, and can
+be printed.
 
 It's written in Stet, whose pages are experimental, and has only been tried in Chromium. There's no
 server. These need Node 22.15 or later:
@@ -15,6 +16,21 @@ server. These need Node 22.15 or later:
     stet test           # runs the tests, a few of them in Chromium
     stet prove          # proves the claims
     stet release        # writes the site to site/dist
+
+## Questions for the owner
+
+1. **Should "Can't tell" at the first question allow for a fridge?** Today the later answers count
+   as they would on a bench (rule 7). So a strip that really was chilled can be called
+   Over-crystallised, or passed for use, when it's short of seed. Allowing for the cold would prevent
+   that, but would skip the setting time and break more strips.
+2. **Should the slip go on asking once no cause fits?** Today it stops, spares the strip and names
+   the nearest causes. The melt could still tell her whether the bowl is ruined.
+3. **Should a bad taste outrank the other answers?** If they disagree with "Burnt", the slip also
+   lists their nearest causes, such as Overheating, each marked "Doesn't fit" but still saying that
+   the chocolate can be tempered again. It could name Scorching alone.
+4. **If a browser can't save, should every new tab ask from memory?** Today only the tab that
+   spoiled the strip knows of it (rule 1). Closing that gap would also stop a first-time visitor
+   with such a browser from inspecting her whole strip.
 
 ## The rules, and what's proved
 
@@ -29,16 +45,21 @@ That the page shows what those functions decide, and in the right words, is only
    - **Only "I've dipped it" makes the strip whole again.** *Proved:* no tick or choice of chocolate
      takes wear away, the page starts a fresh strip only after that button's dialog is accepted, and
      it writes to storage only through `bench.save`. That relies on Stet's experimental model of a
-     page. *Tested:* that `save`, which is one line, does no more than apply the change.
+     page. *Tested:* that `save` changes the slip only by applying the change that it's given.
    - **A saved slip that can't be read or believed counts as a used-up strip.** *Proved:* it's
      replaced by one that asks everything but the melt from memory. *Checked on every read:* that
      the answers are in order, and that the saved wear covers them. *Tested:* which texts are
      refused, that the page then uses the replacement, and that its own saves are read back.
-   - **Where this stops:** if the browser refuses a save, the page says so and carries on, but a
-     reload goes back to the last slip that was saved. Erased storage looks like a first visit, and
-     a slip that's been edited by hand is believed if it passes those checks.
+   - **So does a slip that's erased while the page is open, or whose wear couldn't be saved.** If the
+     browser refuses to save a spoiled strip, the page says so, and adds `#spoiled-` and the strip's
+     number to its address. After a reload, the last saved ticks are kept and asked from memory.
+     *Proved:* that this uses up the strip and keeps the ticks. Noticing the loss is only *tested*.
+   - **Where this stops:** another tab doesn't know of wear that couldn't be saved. Storage that's
+     erased while the page is closed looks like a first visit, and a slip that's been edited by hand
+     is believed if it passes those checks.
 2. **"Can't tell" eliminates nothing.** *Proved,* and so is this: a cause stands exactly when the
-   key says that it can show every sign that's ticked.
+   key says that it can show every sign that's ticked. At the first question, though, it doesn't
+   make the allowance for cold that "Fridge or damp air" does (rule 7).
 3. **If several causes remain, the slip shows them all.** *Proved:* while any cause stands, the
    finding is exactly those that do, in the margin's order.
 4. **Changing an answer clears only the answers after it.** *Proved,* and ticking the same box again
@@ -50,8 +71,12 @@ That the page shows what those functions decide, and in the right words, is only
    and you couldn't judge the melt, the slip names them all, but says to keep the bowl and taste a
    fresh strip before you follow their remedies. *Proved:* the stamp is never "No" unless you tasted
    something wrong. A slip can't end with a ruinous cause standing unless the melt was asked, nor if
-   the piece melted cleanly. "Nothing wrong" stands just when no defect is ticked. *Tested:* if it's
-   ruled out but comes nearest, you're told not to use the bowl until a fresh strip has passed.
+   the piece melted cleanly. "Nothing wrong" stands just when no defect is ticked.
+   - *Proved:* a remedy says "Use it now." just when "Nothing wrong" stands alone and "Fridge or damp
+     air" isn't ticked. *Tested:* otherwise that remedy says to wait until a fresh strip has passed.
+   - *Proved:* the remedy for a ruinous cause, whether it stands or only comes nearest, begins by
+     telling you to keep the bowl and taste a fresh strip. That step is left out just when you've
+     tasted that very fault, or the finding calls for the same advice above all its remedies.
 7. **A chilled strip tells less,** since cold makes any chocolate firm. When "Fridge or damp air" is
    ticked, "Dry and hard", "Smooth" and "Sharp snap" rule out none of Too little seed, Overheating
    and Stray fat or oil, so the slip may need more checks. After any other answer to the first
@@ -63,7 +88,9 @@ That the page shows what those functions decide, and in the right words, is only
    except that the melt is always needed while a ruinous cause stands, and the setting time never is
    after a fridge or a warm spot. The slip asks the first needed check after its last answer, and
    ends just when there's none. No tick or change makes it miss a needed check, though a slip that
-   was saved under an older key may already have missed one.
+   was saved under an older key may already have missed one. A check is only called no help if it
+   couldn't part the causes that the answers before it would name. Once no cause fits, the rest are
+   marked "Not asked".
 9. **If no cause fits, the nearest are named.** *Proved:* they're exactly those with the fewest
    answers against them, and those with the fewest among the causes that fit the last answer. So
    every finding names a cause that fits the last answer. What's listed against a cause is just the
@@ -91,8 +118,9 @@ fault at a time. If your chocolate's packet gives other temperatures, go by thos
 - A cleared answer is marked "ticked before", as the evidence may be gone. That rules nothing out.
 - A saved slip keeps its ticks, and is judged by today's key. So it may go on to a further check, or
   mark an earlier one "Not asked".
-- If the saved slip can't be read, even while the page is open, its ticks and the kind of chocolate
-  are lost. The slip says so until you start a new strip.
+- If the saved slip can't be read, or is erased while the page is open, its ticks and the kind of
+  chocolate are lost. The slip says so until you start a new strip.
+- A bookmark or link that ends in `#spoiled-3` has strips 1 to 3 asked from memory.
 - The checks that are suggested for a fresh strip suppose that it will set on the bench.
 - If the answers rule out every cause, the slip says so. It shows the nearest, and what's against each.
 
@@ -104,7 +132,7 @@ It's all in site/src.
 |-|-|
 | The knowledge | `causes`, `checks`, `signs`, `key`, `chocolate`, `wording`, `remedies` |
 | The rules | `evidence`, `slip`, `finding`, `bench_record` |
-| The state | `bench` |
+| The state | `bench`, `unsaved_wear` |
 | The views | `app`, `particulars`, `questions`, `tick_box`, `margin`, `report`, `fresh_strip` |
 | The drawings | `surface`, `swatch`, `specimen`, `curve` |
 
