@@ -235,3 +235,58 @@ test "a ruinous cause that stands beside a harmless one has to be confirmed by t
   change_to(tab, "Oily or waxy")
   expect tab.texts(css("article li")).first() == "Add no more seed, since it would be wasted."
 }
+
+// A strip that never set, up to the melt.
+const unset: List<Str> = [
+  "On a cool bench", "Very late", "One even colour", "Soft or melting", "Greasy", "Bends",
+]
+
+test "a bad taste outranks every answer that disagrees with it" {
+  (taste, cause) = each(("Burnt", "Scorching"), ("Gritty", "Moisture in the bowl"))
+  tab = open_tab("/")
+  answer(tab, unset)
+  answer(tab, ["Burnt"])
+  change_to(tab, taste)
+  expect verdict(tab) == ["No one cause fits every answer", "Not certain"]
+  expect tab.texts(css(".taste-first, #finding h4")) == [keep_the_bowl, cause]
+  expect tab.has_text(css(".summary"), "The taste counts most")
+  expect tab.texts(css(".against")) == [
+    "Doesn't fit No. 2: Very late",
+    "Doesn't fit No. 6: Soft or melting",
+    "Doesn't fit No. 7: Greasy",
+    "Doesn't fit No. 8: Bends",
+  ]
+  expect not tab.screen().contains("can be tempered again") and not tab.is_visible(css(".curve"))
+  expect tab.texts(css(".tally")) == ["0 of 10 left"]
+}
+
+test "an oily taste outranks the look of the strip" {
+  tab = open_tab("/")
+  answer(tab, ["On a cool bench", "Late", "Thin and level", "Dull in places", "Pale streaks"])
+  answer(tab, ["Soft or melting", "Greasy", "Soft break", "Oily or waxy"])
+  expect verdict(tab) == ["No one cause fits every answer", "Not certain"]
+  expect tab.texts(css(".taste-first, #finding h4")) == [keep_the_bowl, "Stray fat or oil"]
+  expect tab.texts(css(".against"))
+    == ["Doesn't fit No. 4: Dull in places", "Doesn't fit No. 5: Pale streaks"]
+}
+
+test "a bad taste that fits every other answer needs no second tasting" {
+  tab = open_tab("/")
+  answer(tab, unset)
+  answer(tab, ["Burnt"])
+  change_to(tab, "Oily or waxy")
+  expect verdict(tab) == ["Stray fat or oil", "No"]
+  expect not tab.screen().contains("taste a fresh strip")
+}
+
+test "a clean melt doesn't outrank the other answers" {
+  tab = open_tab("/")
+  answer(tab, unset)
+  answer(tab, ["Burnt"])
+  change_to(tab, "Slow and creamy")
+  expect verdict(tab) == ["No one cause fits every answer", "Not certain"]
+  expect tab.texts(css(".taste-first, #finding h4"))
+    == ["Room too warm", "Overheating", "Stray fat or oil"]
+  expect tab.has_text(css(".summary"), "These come nearest.")
+  expect not tab.screen().contains("The taste counts most")
+}
