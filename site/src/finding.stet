@@ -4,6 +4,7 @@ import ./checks { Check }
 import ./evidence { Answer, reason_to_skip, ruled_out_by, standing }
 import ./key { tells_apart }
 import ./signs { Sign }
+import ./slip { Slip }
 
 // Whether the chocolate can be tempered again.
 pub type Outlook = no_need | yes | no | uncertain
@@ -183,6 +184,25 @@ pub proof fn no_help_is_never_said_falsely(
 pub proof fn written_off_only_by_a_bad_taste(answers: [Answer]) {
   require conclude(answers).outlook == :no
   claim any answer in answers { answer is :saw(:oily | :gritty | :burnt) }
+}
+
+pub spec fn is_tasted(cause: Cause, answers: [Answer]) -> Bool {
+  any answer in answers {
+    (cause, answer) is (:stray_fat, :saw(:oily))
+      | (:moisture, :saw(:gritty))
+      | (:scorched, :saw(:burnt))
+  }
+}
+
+// Once she has tasted something wrong, no other answer can bring in another cause, or any hope of
+// tempering the bowl again.
+pub proof fn bad_taste_is_never_outvoted(slip: Slip, cause: Cause) {
+  require is_tasted(cause, slip.answers)
+
+  spec found = conclude(slip.answers)
+  claim every named: Cause { found.causes.has(named) == (named == cause) }
+  claim every named in found.causes { not named.can_retemper }
+  claim found.outlook is :no | :uncertain
 }
 
 // Cold makes any chocolate firm. So a chilled strip's firmness is never held against a cause that

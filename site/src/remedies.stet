@@ -3,7 +3,7 @@
 import ./causes { Cause }
 import ./chocolate { Chocolate }
 import ./evidence { Answer, is_chilled, standing }
-import ./finding { conclude }
+import ./finding { conclude, is_tasted }
 
 const use_it_now = "Use it now."
 
@@ -32,14 +32,8 @@ pub fn steps(cause: Cause, chocolate: Chocolate, answers: [Answer]) -> List<Text
 
   // She's never told to give up a bowl for a fault that she hasn't tasted. The remedy begins by
   // sending her to taste, unless the finding says that above all its remedies.
-  spec is_tasted = any answer in answers {
-    (cause, answer) is (:stray_fat, :saw(:oily))
-      | (:moisture, :saw(:gritty))
-      | (:scorched, :saw(:burnt))
-  }
-
   claim (result.first() == taste_first)
-    == not (cause.can_retemper or is_tasted or conclude(answers).needs_tasting)
+    == not (cause.can_retemper or is_tasted(cause, answers) or conclude(answers).needs_tasting)
 
   is_ready = standing(answers) == [Cause.in_temper] and not is_chilled(answers)
   remedy = remedy_for(cause, chocolate, is_ready)
