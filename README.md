@@ -25,10 +25,7 @@ server. These need Node 22.15 or later:
    that, but would skip the setting time and break more strips.
 2. **Should the slip go on asking once no cause fits?** Today it stops, spares the strip and names
    the nearest causes. The melt could still tell her whether the bowl is ruined.
-3. **Should a bad taste outrank the other answers?** If they disagree with "Burnt", the slip also
-   lists their nearest causes, such as Overheating, each marked "Doesn't fit" but still saying that
-   the chocolate can be tempered again. It could name Scorching alone.
-4. **If a browser can't save, should every new tab ask from memory?** Today only the tab that
+3. **If a browser can't save, should every new tab ask from memory?** Today only the tab that
    spoiled the strip knows of it (rule 1). Closing that gap would also stop a first-time visitor
    with such a browser from inspecting her whole strip.
 
@@ -91,10 +88,15 @@ That the page shows what those functions decide, and in the right words, is only
    was saved under an older key may already have missed one. A check is only called no help if it
    couldn't part the causes that the answers before it would name. Once no cause fits, the rest are
    marked "Not asked".
-9. **If no cause fits, the nearest are named.** *Proved:* they're exactly those with the fewest
-   answers against them, and those with the fewest among the causes that fit the last answer. So
-   every finding names a cause that fits the last answer. What's listed against a cause is just the
-   answers that rule it out.
+9. **If no cause fits, a bad taste counts most, and otherwise the nearest causes are named.** What's
+   listed against a cause is *proved* to be just the answers that rule it out.
+   - *Proved:* after "Oily or waxy", "Gritty" or "Burnt", the finding names only the cause with that
+     taste. That cause can't be tempered again, and the stamp is never "Yes" or "No need". If another
+     answer doesn't fit it, the stamp is "Not certain", and the finding calls for the advice to keep
+     the bowl and taste a fresh strip first. *Tested:* that its words say it won't temper again.
+   - *Proved:* without a bad taste, the nearest are exactly those with the fewest answers against
+     them, and those with the fewest among the causes that fit the last answer. So every finding
+     names a cause that fits the last answer.
 10. **A check is suggested for a fresh strip only if it could help.** *Proved:* the suggestions are
     exactly the checks where you ticked "Can't tell" and that, on a strip from the bench, could rule
     out one remaining cause and keep another. They're in the order of the checks.

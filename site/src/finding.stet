@@ -10,11 +10,12 @@ import ./slip { Slip }
 pub type Outlook = no_need | yes | no | uncertain
 
 pub data Finding {
-  // Every cause that fits all the answers, or if there's none, those that come nearest.
+  // Every cause that fits all the answers, or if there's none, the one that she has tasted, or else
+  // those that come nearest.
   causes: List<Cause>,
   is_exact: Bool,
   outlook: Outlook,
-  // Only ruinous causes remain, but she hasn't tasted anything wrong.
+  // Only ruinous causes are named, but she has tasted nothing wrong, or her answers disagree.
   needs_tasting: Bool = false,
 }
 
@@ -25,18 +26,25 @@ pub fn conclude(answers: [Answer]) -> Finding {
   claim result.is_exact == not left.is_empty()
   claim if result.is_exact { result.causes == left } else { result.outlook == :uncertain }
   claim if not result.is_exact {
-    every cause: Cause { result.causes.has(cause) == comes_nearest(cause, answers) }
+    every cause: Cause {
+      result.causes.has(cause)
+        == if bad_taste { fits_last(cause, answers) } else { comes_nearest(cause, answers) }
+    }
   }
 
   claim not result.causes.is_empty() and is_easiest_first(result.causes)
   claim (result.outlook == :no) == (all_ruinous and bad_taste)
-  claim result.needs_tasting == (all_ruinous and not bad_taste)
+  claim result.needs_tasting == if bad_taste { left.is_empty() } else { all_ruinous }
   claim (result.outlook is :yes | :no_need)
     == (result.is_exact and every cause in left { cause.can_retemper })
   claim (result.outlook == :no_need) == (left == [Cause.in_temper])
 
   causes = standing(answers)
-  if causes.is_empty() {
+  if causes.is_empty() and tasted_wrong(answers) {
+    // The melt is the last check, and each bad taste has just one cause.
+    tasted = explaining_last(answers)
+    Finding { causes: tasted, is_exact: false, outlook: :uncertain, needs_tasting: true }
+  } else if causes.is_empty() {
     Finding { causes: nearest(answers), is_exact: false, outlook: :uncertain }
   } else if causes.all(cause => not cause.can_retemper) and not tasted_wrong(answers) {
     Finding { causes, is_exact: true, outlook: :uncertain, needs_tasting: true }
@@ -80,7 +88,7 @@ fn outlook_for(causes: [Cause]) -> Outlook {
 }
 
 // The slip stops at the answer that rules out the last cause, so that answer would be outvoted by
-// the rest. But a burnt taste mustn't be ignored, so its own best explanations are named too.
+// the rest. But it may be the true one, so its own best explanations are named too.
 fn nearest(answers: [Answer]) -> List<Cause> {
   claim is_easiest_first(result)
   claim answers.is_empty() or any cause in result { fits_last(cause, answers) }
@@ -88,19 +96,26 @@ fn nearest(answers: [Answer]) -> List<Cause> {
     every cause: Cause { result.has(cause) == comes_nearest(cause, answers) }
   }
 
-  last = answers.last() else return []
+  if answers.is_empty() { return [] }
   overall = least_contradicted(Cause.all, answers)
-  fitting_last = Cause.all.filter(cause => not last.rules_out(cause, answers))
+  fitting_last = explaining_last(answers)
   for_last = least_contradicted(fitting_last, answers)
   prove every cause: Cause { overall.has(cause) == fits_best(cause, answers) }
-  prove every cause: Cause { fitting_last.has(cause) == fits_last(cause, answers) }
   prove every cause: Cause { for_last.has(cause) == best_explains_last(cause, answers) }
 
   // Some cause fits any one answer, so for_last is never empty.
-  proof some_cause_explains(last, answers)
   prove not fitting_last.is_empty()
   prove for_last.has(for_last[0]) and fits_last(for_last[0], answers)
   in_either(overall, for_last)
+}
+
+fn explaining_last(answers: [Answer]) -> List<Cause> {
+  claim is_easiest_first(result) and result.is_empty() == answers.is_empty()
+  claim every cause: Cause { result.has(cause) == fits_last(cause, answers) }
+
+  last = answers.last() else return []
+  proof some_cause_explains(last, answers)
+  Cause.all.filter(cause => not last.rules_out(cause, answers))
 }
 
 fn in_either(first: [Cause], second: [Cause]) -> List<Cause> {
@@ -203,6 +218,9 @@ pub proof fn bad_taste_is_never_outvoted(slip: Slip, cause: Cause) {
   claim every named: Cause { found.causes.has(named) == (named == cause) }
   claim every named in found.causes { not named.can_retemper }
   claim found.outlook is :no | :uncertain
+
+  // A slip's answers are in order, so the taste is the last of them.
+  prove every named: Cause { fits_last(named, slip.answers) == (named == cause) }
 }
 
 // Cold makes any chocolate firm. So a chilled strip's firmness is never held against a cause that

@@ -1,15 +1,12 @@
 import ./evidence { next_check }
 import ./signs { signs_of }
 
-test "a burnt taste is named even when every other answer points elsewhere" {
+test "a burnt taste is named alone, even when every other answer points elsewhere" {
   answers: List<Answer> = [
     :saw(:cool_bench), :saw(:very_late), :saw(:soft), :saw(:greasy), :saw(:burnt),
   ]
-  expect conclude(answers) == Finding {
-    causes: [:overheated, :stray_fat, :scorched],
-    is_exact: false,
-    outlook: :uncertain,
-  }
+  expect conclude(answers)
+    == Finding { causes: [:scorched], is_exact: false, outlook: :uncertain, needs_tasting: true }
 }
 
 test "when no cause fits a chilled strip, its firmness keeps none from coming nearest" {

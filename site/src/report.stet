@@ -49,7 +49,8 @@ view Headline(found: Finding) {
     if not found.is_exact {
       <h3>"No one cause fits every answer"</h3>
       <p>
-        "There may be two faults at once, or a wrong tick above. These come nearest. "
+        "There may be two faults at once, or a wrong tick above. "
+        if found.needs_tasting { "The taste counts most. " } else { "These come nearest. " }
         "Test a fresh strip before you give up on the bowl."
       </p>
     } else if found.causes is [cause] {

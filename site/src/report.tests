@@ -101,7 +101,11 @@ test "if Nothing wrong only comes nearest, she's told not to use the bowl yet" {
   answer(tab, ["On a cool bench", "On time", "Thin and level", "Even shine", "One even colour"])
   answer(tab, ["Dry and hard", "Smooth", "Can't tell", "Burnt"])
   expect verdict(tab) == ["No one cause fits every answer", "Not certain"]
-  expect tab.texts(css("#finding h4")) == ["Nothing wrong", "Stray fat or oil", "Scorching"]
+  expect tab.texts(css("#finding h4")) == ["Scorching"]
+  change_to(tab, "Gone at once")
+  expect verdict(tab) == ["No one cause fits every answer", "Not certain"]
+  expect tab.texts(css("#finding h4"))
+    == ["Nothing wrong", "Too little stirring", "Stray fat or oil"]
   expect tab.texts(css("article li")).first() == "Don't use it until a fresh strip has passed."
   expect not tab.screen().contains("Use it now.")
   change_to(tab, "Slow and creamy")
