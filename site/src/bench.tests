@@ -1,7 +1,7 @@
 import json
 import random
 import test_tabs { BrowserTab, css, open_tab, wait }
-import ./helpers { answer, asked, change_to, pass_over, ticked }
+import ./helpers { answer, asked, change_to, pass_over, pass_over_all, pass_over_to, ticked }
 
 with test_tabs
 
@@ -10,7 +10,7 @@ const from_memory = "From memory only: the strip is past this check."
 test "a reload keeps the answers, the chocolate, and the fact that the strip is broken" {
   tab = open_tab("/")
   tab.click("White")
-  pass_over(tab, 7)
+  pass_over_to(tab, :snap)
   change_to(tab, "Fridge or damp air")
   tab.reload()
   expect ticked(tab) == ["Fridge or damp air"] and tab.is_checked("White")
@@ -20,7 +20,7 @@ test "a reload keeps the answers, the chocolate, and the fact that the strip is 
 test "a fresh strip gets a blank slip, can be inspected, and is timed" {
   tab = open_tab("/")
   tab.click("Milk")
-  pass_over(tab, 9)
+  pass_over_all(tab)
   tab.click("Test a fresh strip")
   tab.click("I've dipped it")
   expect ticked(tab).is_empty() and tab.is_checked("Milk")
@@ -28,7 +28,7 @@ test "a fresh strip gets a blank slip, can be inspected, and is timed" {
   expect tab.is_focused(css("#check-place"))
   wait(245s)
   expect tab.texts(css("time")) == ["4 minutes ago"]
-  pass_over(tab, 3)
+  pass_over_to(tab, :shine)
   expect asked(tab).first() == "How does it take the light?"
 }
 
@@ -55,7 +55,7 @@ test "a fresh strip can be started whatever number was saved" {
 
 test "two tabs share one strip" {
   (first, second) = (open_tab("/"), open_tab("/"))
-  pass_over(first, 7)
+  pass_over_to(first, :snap)
   change_to(second, "Thin and level")
   expect asked(first).first() == "How did it take the light?"
   expect asked(second) == asked(first)
@@ -87,11 +87,11 @@ fn damage_saved_text(tab: BrowserTab, damage: Damage) {
 
 test "a saved slip that can't be read or believed is asked again from memory, and says why" {
   tab = open_tab("/")
-  pass_over(tab, 7)
+  pass_over_to(tab, :snap)
   damage_saved_text(tab, Damage.all[each(0..Damage.all.size)])
   if each(true, false) { tab.reload() }
   expect ticked(tab).is_empty()
-  pass_over(tab, 3)
+  pass_over_to(tab, :shine)
   expect asked(tab) == ["How did it take the light?", from_memory]
   tab.click("White")
   tab.reload()
@@ -102,7 +102,7 @@ test "a saved slip that can't be read or believed is asked again from memory, an
 
 test "a lost slip's strip can't be inspected until she has dipped another" {
   tab = open_tab("/")
-  pass_over(tab, 7)
+  pass_over_to(tab, :snap)
   damage_saved_text(tab, :cut_short)
   tab.click("New strip")
   tab.click("Keep this slip")
@@ -110,14 +110,14 @@ test "a lost slip's strip can't be inspected until she has dipped another" {
   tab.click("New strip")
   tab.click("I've dipped it")
   tab.reload()
-  pass_over(tab, 3)
+  pass_over_to(tab, :shine)
   expect asked(tab).first() == "How does it take the light?"
   expect tab.count(css(".lost-slip")) == 0 and tab.texts(css(".condition")) == ["still whole"]
 }
 
 test "a slip that's erased while the page is open doesn't mend the strip" {
   tab = open_tab("/")
-  pass_over(tab, 7)
+  pass_over_to(tab, :snap)
   tab.store(:local, "test-strip-key", none, is_heard: each(true, false))
   change_to(tab, "Fridge or damp air")
   if each(true, false) { tab.reload() }
@@ -133,7 +133,7 @@ test "a first visit isn't taken for a lost slip" {
 
 test "a saved slip that now has a further check to ask is kept, and that check wears the strip" {
   tab = open_tab("/")
-  pass_over(tab, 6)
+  pass_over_to(tab, :rub)
   text = tab.stored(:local, "test-strip-key") else panic("nothing was saved")
   expect text.contains(`"wear":"rubbed"`)
   tab.store(:local, "test-strip-key", text.replace("rubbed", "intact"))
@@ -178,12 +178,12 @@ test "a strip that was broken while saves were refused stays broken after a relo
   saved_ticks = each(3, 0)
   pass_over(tab, saved_ticks)
   tab.set_storage_full(true)
-  pass_over(tab, 7 - saved_ticks)
+  pass_over_to(tab, :snap)
   tab.set_storage_full(each(true, false))
   tab.reload()
   tab.reload()
   expect ticked(tab).size == saved_ticks
-  pass_over(tab, 3 - saved_ticks)
+  pass_over_to(tab, :shine)
   expect asked(tab) == ["How did it take the light?", from_memory]
   expect tab.count(css(".lost-slip")) == 1
 }
@@ -192,11 +192,11 @@ test "a whole strip can still be inspected after a refused save and a reload" {
   tab = open_tab("/")
   tab.set_storage_full(true)
   if each(true, false) {
-    pass_over(tab, 7)
+    pass_over_to(tab, :snap)
     act(tab, :dip, 0)
   }
 
-  pass_over(tab, 5)
+  pass_over_to(tab, :touch)
   tab.reload()
   expect asks_to_inspect(tab) and tab.count(css(".lost-slip, .from-memory")) == 0
 }
@@ -204,7 +204,7 @@ test "a whole strip can still be inspected after a refused save and a reload" {
 test "unsaved wear isn't put on a fresh strip that another tab starts" {
   (first, second) = (open_tab("/"), open_tab("/"))
   first.set_storage_full(true)
-  pass_over(first, 7)
+  pass_over_to(first, :snap)
   first.set_storage_full(false)
   act(second, :dip, 0)
   first.reload()
@@ -213,10 +213,10 @@ test "unsaved wear isn't put on a fresh strip that another tab starts" {
 
 test "unsaved wear outlasts a save that this tab didn't hear of" {
   tab = open_tab("/")
-  pass_over(tab, 3)
+  pass_over_to(tab, :shine)
   text = tab.stored(:local, "test-strip-key") else panic("nothing was saved")
   tab.set_storage_full(true)
-  pass_over(tab, 4)
+  pass_over_to(tab, :snap)
   tab.set_storage_full(false)
   tab.store(:local, "test-strip-key", text.replace("dark", "milk"), is_heard: false)
   change_to(tab, "Thin and level")
@@ -226,7 +226,7 @@ test "unsaved wear outlasts a save that this tab didn't hear of" {
 test "a strip that's broken in one tab stays broken when the other backs out of a fresh one" {
   (first, second) = (open_tab("/"), open_tab("/"))
   second.click("New strip")
-  pass_over(first, 7)
+  pass_over_to(first, :snap)
   second.click("Keep this slip")
   change_to(second, "Thin and level")
   expect asked(first) == ["How did it take the light?", from_memory]

@@ -1,4 +1,5 @@
 import test_tabs { BrowserTab, css }
+import ./checks { Check }
 
 // Ticks these boxes in turn, each in the question that's being asked.
 pub fn answer(tab: BrowserTab, labels: [Str]) {
@@ -8,6 +9,16 @@ pub fn answer(tab: BrowserTab, labels: [Str]) {
 // Answers "Can't tell" to the next few questions.
 pub fn pass_over(tab: BrowserTab, count: Int) {
   for _ in 0..count { answer(tab, ["Can't tell"]) }
+}
+
+// Answers "Can't tell" until this check is being asked.
+pub fn pass_over_to(tab: BrowserTab, check: Check) {
+  while tab.count(css("#check-{check.name}.asking")) == 0 { pass_over(tab, 1) }
+}
+
+// Answers "Can't tell" until the slip is finished.
+pub fn pass_over_all(tab: BrowserTab) {
+  while not asked(tab).is_empty() { pass_over(tab, 1) }
 }
 
 // Ticks a box in a question that has already been answered.

@@ -1,5 +1,5 @@
 import test_tabs { css, open_tab }
-import ./helpers { answer, change_to, pass_over }
+import ./helpers { answer, change_to, pass_over_all }
 
 with test_tabs
 
@@ -16,7 +16,7 @@ test "causes are ruled through as she answers, each by the first answer against 
 
 test "can't tell rules nothing through" {
   tab = open_tab("/")
-  pass_over(tab, 9)
+  pass_over_all(tab)
   expect tab.count(css(".standing")) == 10
 }
 

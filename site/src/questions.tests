@@ -1,5 +1,5 @@
 import test_tabs { css, open_tab }
-import ./helpers { answer, asked, change_to, pass_over, ticked }
+import ./helpers { answer, asked, change_to, pass_over, pass_over_to, ticked }
 
 with test_tabs
 
@@ -41,7 +41,7 @@ test "only the last three instructions spoil the strip" {
 
 test "the instruction to break the strip can't be read ahead of its turn" {
   tab = open_tab("/")
-  pass_over(tab, 6)
+  pass_over_to(tab, :rub)
   expect not tab.screen().contains("break it beside your ear")
   expect tab.texts(css(".closed em")) == ["Not yet", "Not yet"]
   pass_over(tab, 1)
@@ -61,7 +61,7 @@ test "a change clears only the later answers, and the same tick again clears not
 
 test "once she's told to rub, break or taste, nothing on the slip asks her to look" {
   tab = open_tab("/")
-  pass_over(tab, each(6, 7, 8))
+  pass_over_to(tab, each(:rub, :snap, :melt))
   change_to(tab, "Thin and level")
   from_memory = "From memory only: the strip is past this check."
   expect asked(tab) == ["How did it take the light?", from_memory]
@@ -121,9 +121,9 @@ test "a cleared answer leaves a reminder, which counts for nothing until it's ti
 
 test "each tick box has its own picture" {
   tab = open_tab("/")
-  pass_over(tab, 4)
+  pass_over_to(tab, :marks)
   expect tab.texts(css("button:has(.mark-streaks) b")) == ["Pale streaks"]
   expect tab.texts(css("button:has(.mark-specks) b")) == ["Dark specks"]
-  pass_over(tab, 4)
+  pass_over_to(tab, :melt)
   expect tab.count(css(".swatch svg")) == 33 and tab.count(css(`.swatch path[d=""]`)) == 0
 }

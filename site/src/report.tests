@@ -1,5 +1,5 @@
 import test_tabs { BrowserTab, css, open_tab }
-import ./helpers { answer, asked, change_to, pass_over }
+import ./helpers { answer, asked, change_to, pass_over, pass_over_all }
 
 with test_tabs
 
@@ -59,7 +59,7 @@ test "when several causes remain, each is shown with its remedy" {
 
 test "if she can't tell anything, all ten are shown" {
   tab = open_tab("/")
-  pass_over(tab, 9)
+  pass_over_all(tab)
   expect verdict(tab) == ["10 causes remain", "Not certain"]
   expect tab.texts(css("#finding h4")) == tab.texts(css(".cause"))
 
@@ -114,7 +114,7 @@ test "if Nothing wrong only comes nearest, she's told not to use the bowl yet" {
 
 test "while a fault stands beside Nothing wrong, she's told not to use the bowl yet" {
   tab = open_tab("/")
-  pass_over(tab, 9)
+  pass_over_all(tab)
   expect tab.texts(css("article li")).first() == "Don't use it until a fresh strip has passed."
 }
 

@@ -1,5 +1,5 @@
 import test_tabs { css, open_tab }
-import ./helpers { answer, change_to, pass_over }
+import ./helpers { answer, change_to, pass_over, pass_over_to }
 
 with test_tabs
 
@@ -13,7 +13,7 @@ test "the drawing has the marks that are ticked, and loses those that are cleare
 
 test "the drawing wears as the strip does, and going back doesn't mend it" {
   tab = open_tab("/")
-  pass_over(tab, 5)
+  pass_over_to(tab, :touch)
   for (condition, halves) in [("still whole", 0), ("surface spoiled", 0), ("broken", 2)] {
     expect tab.texts(css(".condition")) == [condition] and tab.count(css(".half")) == halves
     pass_over(tab, 1)
