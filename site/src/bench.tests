@@ -165,6 +165,20 @@ test "a chilled slip that was saved without a check that's now needed says that 
   expect tab.texts(css(".ringed")) == ["Too little seed", "Overheating"]
 }
 
+// The page saved this while it still asked for the setting time after "Can't tell".
+const timed_after_cant_tell = `{"chocolate":"dark","slip":{"answers":[{"cant_tell":"place"},{"saw":"on_time"},{"saw":"level"},{"saw":"dull"},{"saw":"streaks"}],"wear":"intact","remembered":[{"cant_tell":"place"},{"saw":"on_time"},{"saw":"level"},{"saw":"dull"},{"saw":"streaks"}]},"strip_number":1,"was_slip_lost":false}`
+
+test "a setting time that was saved after Can't tell is kept, and still counts" {
+  tab = open_tab("/")
+  tab.store(:local, "test-strip-key", timed_after_cant_tell)
+  tab.reload()
+  expect ticked(tab) == ["Can't tell", "On time", "Thin and level", "Dull all over", "Pale streaks"]
+  expect tab.count(css(".lost-slip")) == 0
+  expect tab.texts(css("#finding h3, .stamp strong")) == ["Over-crystallised", "Yes"]
+  expect tab.texts(css("#cause-under_seeded small")) == ["No. 2: On time"]
+  expect tab.count(css(".caution")) == 1
+}
+
 test "the slip still works when nothing can be saved" {
   tab = open_tab("/")
   tab.set_storage_full(true)

@@ -11,6 +11,9 @@ const keep_the_bowl = "Keep the bowl, and taste a fresh strip first. The remedie
 const taste_first =
   "Keep the bowl, and taste a fresh strip. Go on only if that confirms this fault."
 
+const fridge_caution =
+  "A fridge can flatter a strip, so set one on the bench before you use the bowl."
+
 test "a dull, streaked strip is short of seed, and is never rubbed or broken" {
   tab = open_tab("/")
   tab.click("Milk")
@@ -118,9 +121,10 @@ test "while a fault stands beside Nothing wrong, she's told not to use the bowl 
   expect tab.texts(css("article li")).first() == "Don't use it until a fresh strip has passed."
 }
 
-test "a chilled strip that passes doesn't clear the bowl for use" {
+test "a flawless strip that may have been chilled doesn't clear the bowl for use" {
   tab = open_tab("/")
-  answer(tab, ["Fridge or damp air", "Thin and level", "Even shine", "One even colour"])
+  answer(tab, [each("Fridge or damp air", "Can't tell")])
+  answer(tab, ["Thin and level", "Even shine", "One even colour"])
   answer(tab, ["Dry and hard", "Smooth", "Sharp snap", "Slow and creamy"])
   expect tab.has_text(css(".caution"), "set one on the bench before you use the bowl")
   expect tab.texts(css("article li")).first() == "Don't use it until a fresh strip has passed."
@@ -168,6 +172,30 @@ test "a chilled strip that's hard and then greasy isn't put down to fat alone" {
   answer(tab, ["Dry and hard", "Greasy", "Soft break", "Can't tell"])
   expect verdict(tab) == ["3 causes remain", "Not certain"]
   expect tab.texts(css("#finding h4")) == ["Too little seed", "Overheating", "Stray fat or oil"]
+}
+
+test "a strip that may have been chilled can be firm and still short of crystals" {
+  tab = open_tab("/")
+  answer(tab, ["Can't tell"])
+  expect tab.count(css(".standing")) == 10
+  expect tab.texts(css("#check-time em")) == ["Skipped: timing only counts on a cool bench"]
+  expect asked(tab).first() == "How does the coat lie?"
+  answer(tab, ["Thin and level", "Dull all over", "Pale streaks", "Dry and hard"])
+  expect tab.texts(css(".standing")) == ["Over-crystallised", "Too little seed", "Overheating"]
+  expect asked(tab).first() == "How does it feel when rubbed?"
+  answer(tab, ["Smooth", "Sharp snap", "Gone at once"])
+  expect verdict(tab) == ["2 causes remain", "Yes"]
+  expect tab.texts(css(".caution, #finding h4"))
+    == [fridge_caution, "Too little seed", "Overheating"]
+}
+
+test "a strip that may have been chilled has the caution, unless it's stamped No" {
+  tab = open_tab("/")
+  answer(tab, [each("Fridge or damp air", "Can't tell")])
+  pass_over_all(tab)
+  expect verdict(tab).last() == "Not certain" and tab.texts(css(".caution")) == [fridge_caution]
+  change_to(tab, "Burnt")
+  expect verdict(tab) == ["Scorching", "No"] and tab.count(css(".caution")) == 0
 }
 
 test "a hard strip that isn't known to be chilled has enough crystals" {
