@@ -52,6 +52,20 @@ pub proof fn cant_tell_eliminates_nothing(answers: [Answer], check: Check, after
   claim every cause: Cause { standing(after).has(cause) == standing(answers).has(cause) }
 }
 
+// Nor does it let the other answers eliminate more. Whatever she would have seen, each cause that
+// would then have stood still does.
+pub proof fn cant_tell_allows_for_every_sign(
+  unsure: [Answer],
+  sure: [Answer],
+  at: Int,
+  sign: Sign,
+) {
+  require sure.size == unsure.size and 0 <= at < sure.size
+  require sure[at] == :saw(sign) and unsure[at] == :cant_tell(sign.check)
+  require every other in 0..sure.size { other == at or sure[other] == unsure[other] }
+  claim every cause in standing(sure) { standing(unsure).has(cause) }
+}
+
 // The first answer that ruled a cause out.
 pub fn ruled_out_by(answers: [Answer], cause: Cause) -> Answer? {
   claim (result is none) == standing(answers).has(cause)

@@ -1,5 +1,5 @@
 import ./causes { Cause }
-import ./evidence { is_chilled, standing }
+import ./evidence { standing }
 import ./key { can_show }
 import ./signs { signs_of }
 
@@ -33,11 +33,17 @@ test "being told to rub spoils the surface, even if she goes back without answer
   expect not slip.can_inspect(:shine) and slip.can_inspect(:snap)
 }
 
+// The strip shows what it does for where it really set, whether or not she knows where that was.
 test "true answers always end with the real cause standing" (cause: Cause, picks: [u8; 9]) {
+  places = signs_of(:place).filter(sign => can_show(cause, sign, is_chilled: false))
+  place = places[each(0..places.size)]
   var slip = Slip()
   for pick in picks {
     check = next_check(slip.answers) else break
-    true_signs = signs_of(check).filter(sign => can_show(cause, sign, is_chilled(slip.answers)))
+    true_signs = signs_of(check).filter(sign => {
+      if check == :place { sign == place } else { can_show(cause, sign, place == :fridge) }
+    })
+
     choices = true_signs.map(sign => Answer.saw(sign)) + [Answer.cant_tell(check)]
     slip.tick(choices[Int(pick) % choices.size])
   }
