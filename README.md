@@ -19,13 +19,9 @@ server. These need Node 22.15 or later:
 
 ## Questions for the owner
 
-1. **Should "Can't tell" at the first question allow for a fridge?** Today the later answers count
-   as they would on a bench (rule 7). So a strip that really was chilled can be called
-   Over-crystallised, or passed for use, when it's short of seed. Allowing for the cold would prevent
-   that, but would skip the setting time and break more strips.
-2. **Should the slip go on asking once no cause fits?** Today it stops, spares the strip and names
+1. **Should the slip go on asking once no cause fits?** Today it stops, spares the strip and names
    the nearest causes. The melt could still tell her whether the bowl is ruined.
-3. **If a browser can't save, should every new tab ask from memory?** Today only the tab that
+2. **If a browser can't save, should every new tab ask from memory?** Today only the tab that
    spoiled the strip knows of it (rule 1). Closing that gap would also stop a first-time visitor
    with such a browser from inspecting her whole strip.
 
@@ -54,9 +50,9 @@ That the page shows what those functions decide, and in the right words, is only
    - **Where this stops:** another tab doesn't know of wear that couldn't be saved. Storage that's
      erased while the page is closed looks like a first visit, and a slip that's been edited by hand
      is believed if it passes those checks.
-2. **"Can't tell" eliminates nothing.** *Proved,* and so is this: a cause stands exactly when the
-   key says that it can show every sign that's ticked. At the first question, though, it doesn't
-   make the allowance for cold that "Fridge or damp air" does (rule 7).
+2. **"Can't tell" eliminates nothing.** *Proved,* and so are these: with your other ticks the same,
+   it leaves standing every cause that any other answer to that check would, and a cause stands
+   exactly when the key says that it can show every sign that's ticked.
 3. **If several causes remain, the slip shows them all.** *Proved:* while any cause stands, the
    finding is exactly those that do, in the margin's order.
 4. **Changing an answer clears only the answers after it.** *Proved,* and ticking the same box again
@@ -69,25 +65,25 @@ That the page shows what those functions decide, and in the right words, is only
    fresh strip before you follow their remedies. *Proved:* the stamp is never "No" unless you tasted
    something wrong. A slip can't end with a ruinous cause standing unless the melt was asked, nor if
    the piece melted cleanly. "Nothing wrong" stands just when no defect is ticked.
-   - *Proved:* a remedy says "Use it now." just when "Nothing wrong" stands alone and "Fridge or damp
-     air" isn't ticked. *Tested:* otherwise that remedy says to wait until a fresh strip has passed.
+   - *Proved:* a remedy says "Use it now." just when "Nothing wrong" stands alone and rule 7 doesn't
+     apply. *Tested:* otherwise that remedy says to wait until a fresh strip has passed.
    - *Proved:* the remedy for a ruinous cause, whether it stands or only comes nearest, begins by
      telling you to keep the bowl and taste a fresh strip. That step is left out just when you've
      tasted that very fault, or the finding calls for the same advice above all its remedies.
-7. **A chilled strip tells less,** since cold makes any chocolate firm. When "Fridge or damp air" is
-   ticked, "Dry and hard", "Smooth" and "Sharp snap" rule out none of Too little seed, Overheating
-   and Stray fat or oil, so the slip may need more checks. After any other answer to the first
-   question, including "Can't tell", they count as usual. *Proved:* on a chilled strip those answers
-   are never held against those causes, and each is in the finding unless another answer rules it
-   out. *Tested:* that a hard strip counts as usual when it isn't known to be chilled.
+7. **A strip that may have been chilled tells less,** since cold makes any chocolate firm. After
+   "Fridge or damp air", or "Can't tell" at the first question, "Dry and hard", "Smooth" and "Sharp
+   snap" rule out none of Too little seed, Overheating and Stray fat or oil, so more strips get
+   broken. *Proved:* those answers are then never held against those causes, and each is in the
+   finding unless another answer rules it out. *Tested:* that they count as usual after the other two
+   places, and that the finding has the caution about the fridge unless it's stamped "No".
 8. **A check that wouldn't help choose a cause is skipped,** so the strip may survive. *Proved:* a
    check is needed just when one of its answers would rule out one remaining cause and keep another,
    except that the melt is always needed while a ruinous cause stands, and the setting time never is
-   after a fridge or a warm spot. The slip asks the first needed check after its last answer, and
-   ends just when there's none. No tick or change makes it miss a needed check, though a slip that
-   was saved under an older key may already have missed one. A check is only called no help if it
-   couldn't part the causes that the answers before it would name. Once no cause fits, the rest are
-   marked "Not asked".
+   after any first answer but "On a cool bench". The slip asks the first needed check after its last
+   answer, and ends just when there's none. No tick or change makes it miss a needed check, though a
+   slip that was saved under an older key may already have missed one. A check is only called no help
+   if it couldn't part the causes that the answers before it would name. Once no cause fits, the rest
+   are marked "Not asked".
 9. **If no cause fits, a bad taste counts most, and otherwise the nearest causes are named.** What's
    listed against a cause is *proved* to be just the answers that rule it out.
    - *Proved:* after "Oily or waxy", "Gritty" or "Burnt", the finding names only the cause with that
@@ -119,7 +115,7 @@ fault at a time. If your chocolate's packet gives other temperatures, go by thos
   you reached can be made again, but none before it that it would have spoiled.
 - A cleared answer is marked "ticked before", as the evidence may be gone. That rules nothing out.
 - A saved slip keeps its ticks, and is judged by today's key. So it may go on to a further check, or
-  mark an earlier one "Not asked".
+  mark an earlier one "Not asked". A setting time that it already has after "Can't tell" still counts.
 - If the saved slip can't be read, or is erased while the page is open, its ticks and the kind of
   chocolate are lost. The slip says so until you start a new strip.
 - A bookmark or link that ends in `#spoiled-3` has strips 1 to 3 asked from memory.

@@ -8,8 +8,8 @@ test "at any width, each question comes into view clear of the margin" {
   tab = open_tab("/")
   tab.resize(each(340, 720, 1280), 740)
   tab.set_reduced_motion(true)
-  for _ in 0..8 {
-    pass_over(tab, 1)
+  for answered in 0..8 {
+    if answered == 0 { answer(tab, ["On a cool bench"]) } else { pass_over(tab, 1) }
     question = tab.bounding_box(css(".asking"))
     expect question.y >= 0.0 and question.y + question.height <= 740.0
     expect not question.overlaps(tab.bounding_box(css("aside")))
@@ -22,10 +22,11 @@ test "at any width, each question comes into view clear of the margin" {
 test "a printed slip has just the ticked boxes, the margin and the finding" {
   set_time_limit(120s)
   tab = open_tab("/")
-  answer(tab, ["Can't tell", "Very late", "Even shine", "Pale streaks"])
+  ticks = ["On a cool bench", "Very late", "Can't tell", "Soft or melting", "Greasy", "Crumbles"]
+  answer(tab, ticks)
   tab.click("Print this slip")
   tab.set_printing(true)
-  expect tab.texts(css("button")) == ["Can't tell", "Very late", "Even shine", "Pale streaks"]
+  expect tab.texts(css("button")).join(", ") == ticks.join(", ")
   expect tab.texts(css("#finding h3, .ringed")) == ["Overheating", "Overheating"]
 }
 

@@ -74,7 +74,7 @@ fn damage_saved_text(tab: BrowserTab, damage: Damage) {
   text = tab.stored(:local, "test-strip-key") else panic("nothing was saved")
   damaged: Text = match damage {
     :mended => text.replace("broken", "intact")
-    :out_of_order => text.replace("coat", "place")
+    :out_of_order => text.replace("shine", "place")
     :unknown_check => text.replace("coat", "smell")
     :unknown_chocolate => text.replace("dark", "ruby")
     :no_slip => text.replace("slip", "slap")
@@ -133,6 +133,7 @@ test "a first visit isn't taken for a lost slip" {
 
 test "a saved slip that now has a further check to ask is kept, and that check wears the strip" {
   tab = open_tab("/")
+  answer(tab, ["On a cool bench"])
   pass_over_to(tab, :rub)
   text = tab.stored(:local, "test-strip-key") else panic("nothing was saved")
   expect text.contains(`"wear":"rubbed"`)
@@ -189,7 +190,7 @@ test "the slip still works when nothing can be saved" {
 
 test "a strip that was broken while saves were refused stays broken after a reload" {
   tab = open_tab("/")
-  saved_ticks = each(3, 0)
+  saved_ticks = each(2, 0)
   pass_over(tab, saved_ticks)
   tab.set_storage_full(true)
   pass_over_to(tab, :snap)

@@ -22,25 +22,28 @@ pub fn Answer.label(self) -> Str {
 
 pub fn Answer.citation(self) -> Text { "No. {@check().number()}: {@label()}" }
 
-pub fn is_chilled(answers: [Answer]) -> Bool { answers.has(:saw(:fridge)) }
+// If she doesn't know where the strip set, it may have been in the fridge.
+pub fn may_be_chilled(answers: [Answer]) -> Bool {
+  claim result == any answer in answers { answer is :saw(:fridge) | :cant_tell(:place) }
+
+  answers.has(:saw(:fridge)) or answers.has(:cant_tell(:place))
+}
 
 // What an answer rules out depends on the slip's other answers, which say where the strip set.
 pub fn Answer.rules_out(self, cause: Cause, answers: [Answer]) -> Bool {
   claim result == match self {
     :cant_tell(_) => false
-    :saw(sign) => not can_show(cause, sign, is_chilled: answers.has(:saw(:fridge)))
+    :saw(sign) => not can_show(cause, sign, may_be_chilled(answers))
   }
 
-  self is :saw(sign) and not can_show(cause, sign, is_chilled(answers))
+  self is :saw(sign) and not can_show(cause, sign, may_be_chilled(answers))
 }
 
 // The causes that no answer has ruled out.
 pub fn standing(answers: [Answer]) -> List<Cause> {
   claim every cause: Cause {
     result.has(cause) == every answer in answers {
-      if answer is :saw(sign) {
-        can_show(cause, sign, is_chilled: answers.has(:saw(:fridge)))
-      }
+      if answer is :saw(sign) { can_show(cause, sign, may_be_chilled(answers)) }
     }
   }
 
@@ -49,7 +52,12 @@ pub fn standing(answers: [Answer]) -> List<Cause> {
 
 pub proof fn cant_tell_eliminates_nothing(answers: [Answer], check: Check, after: [Answer]) {
   require after == answers + [Answer.cant_tell(check)]
-  claim every cause: Cause { standing(after).has(cause) == standing(answers).has(cause) }
+  claim every cause in standing(answers) { standing(after).has(cause) }
+
+  // It brings none back either, since the place is asked before anything that the cold excuses.
+  claim if check != :place or answers.is_empty() {
+    every cause in standing(after) { standing(answers).has(cause) }
+  }
 }
 
 // Nor does it let the other answers eliminate more. Whatever she would have seen, each cause that
@@ -90,7 +98,7 @@ pub table Skip  | reason: Str {
 // Why a check isn't worth making after these answers, or none if it is.
 pub fn reason_to_skip(check: Check, answers: [Answer]) -> Skip? {
   // A fridge sets bad chocolate quickly, and a warm room sets good chocolate slowly.
-  if check == :time and (answers.has(:saw(:fridge)) or answers.has(:saw(:warm_spot))) {
+  if check == :time and (may_be_chilled(answers) or answers.has(:saw(:warm_spot))) {
     return :unfair_timing
   }
 
@@ -99,7 +107,7 @@ pub fn reason_to_skip(check: Check, answers: [Answer]) -> Skip? {
 
   // She is asked to taste before a bowl is written off, even if only one cause is left.
   if check == :melt and causes.any(cause => not cause.can_retemper) { return none }
-  if tells_apart(check, causes, is_chilled(answers)) { none } else { :no_difference }
+  if tells_apart(check, causes, may_be_chilled(answers)) { none } else { :no_difference }
 }
 
 // Whether a check is needed goes by the same rule as the margin. It helps if some answer to it
@@ -113,7 +121,8 @@ spec fn would_help(check: Check, answers: [Answer]) -> Bool {
 }
 
 spec fn would_mislead(check: Check, answers: [Answer]) -> Bool {
-  check == :time and any answer in answers { answer is :saw(:fridge | :warm_spot) }
+  check == :time
+    and any answer in answers { answer is :saw(:fridge | :warm_spot) | :cant_tell(:place) }
 }
 
 pub spec fn is_needed(check: Check, answers: [Answer]) -> Bool {

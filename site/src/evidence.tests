@@ -41,7 +41,7 @@ test "the strip is spared once one cause is left" {
 test "the setting time is only asked for where it means something" {
   expect next_check(seen([each(:fridge, :warm_spot)])) == :coat
   expect next_check(seen([:cool_bench])) == :time
-  expect next_check([:cant_tell(:place)]) == :time
+  expect next_check([:cant_tell(:place)]) == :coat
 }
 
 test "a cause that would write off the bowl is checked by taste" {
@@ -55,7 +55,7 @@ fn can_single_out(cause: Cause, answers: List<Answer>) -> Bool {
   check = next_check(answers) else return standing(answers) == [cause]
   Sign.all.any(sign => {
     sign.check == check
-      and can_show(cause, sign, is_chilled(answers))
+      and can_show(cause, sign, may_be_chilled(answers))
       and can_single_out(cause, answers + [Answer.saw(sign)])
   })
 }

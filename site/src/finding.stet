@@ -1,7 +1,7 @@
 // What a finished slip concludes.
 import ./causes { Cause }
 import ./checks { Check }
-import ./evidence { Answer, reason_to_skip, ruled_out_by, standing }
+import ./evidence { Answer, may_be_chilled, reason_to_skip, ruled_out_by, standing }
 import ./key { tells_apart }
 import ./signs { Sign }
 import ./slip { Slip }
@@ -223,10 +223,10 @@ pub proof fn bad_taste_is_never_outvoted(slip: Slip, cause: Cause) {
   prove every named: Cause { fits_last(named, slip.answers) == (named == cause) }
 }
 
-// Cold makes any chocolate firm. So a chilled strip's firmness is never held against a cause that
-// leaves chocolate soft, and it takes some other answer to rule one out.
+// Cold makes any chocolate firm. So if the strip may have been chilled, its firmness is never held
+// against a cause that leaves chocolate soft, and it takes some other answer to rule one out.
 pub proof fn cold_never_clears_soft_chocolate(answers: [Answer], cause: Cause) {
-  require answers.has(:saw(:fridge)) and cause is :under_seeded | :overheated | :stray_fat
+  require may_be_chilled(answers) and cause is :under_seeded | :overheated | :stray_fat
   claim every answer in against(cause, answers) {
     answer is not :saw(:hard | :smooth | :sharp_snap)
   }

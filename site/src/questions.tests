@@ -8,7 +8,7 @@ test "the questions go from setting to looking, feeling, snapping and melting" {
   var questions: List<Text> = []
   while asked(tab).first() is some(question) {
     questions.push(question)
-    pass_over(tab, 1)
+    if questions.size == 1 { answer(tab, ["On a cool bench"]) } else { pass_over(tab, 1) }
   }
 
   expect questions == [
@@ -23,7 +23,7 @@ test "only the last three instructions spoil the strip" {
   var methods: List<Text> = []
   while asked(tab).last() is some(method) {
     methods.push(method)
-    pass_over(tab, 1)
+    if methods.size == 1 { answer(tab, ["On a cool bench"]) } else { pass_over(tab, 1) }
   }
 
   expect methods == [
@@ -41,6 +41,7 @@ test "only the last three instructions spoil the strip" {
 
 test "the instruction to break the strip can't be read ahead of its turn" {
   tab = open_tab("/")
+  answer(tab, ["On a cool bench"])
   pass_over_to(tab, :rub)
   expect not tab.screen().contains("break it beside your ear")
   expect tab.texts(css(".closed em")) == ["Not yet", "Not yet"]
@@ -61,6 +62,7 @@ test "a change clears only the later answers, and the same tick again clears not
 
 test "once she's told to rub, break or taste, nothing on the slip asks her to look" {
   tab = open_tab("/")
+  answer(tab, ["On a cool bench"])
   pass_over_to(tab, each(:rub, :snap, :melt))
   change_to(tab, "Thin and level")
   from_memory = "From memory only: the strip is past this check."
@@ -121,6 +123,7 @@ test "a cleared answer leaves a reminder, which counts for nothing until it's ti
 
 test "each tick box has its own picture" {
   tab = open_tab("/")
+  answer(tab, ["On a cool bench"])
   pass_over_to(tab, :marks)
   expect tab.texts(css("button:has(.mark-streaks) b")) == ["Pale streaks"]
   expect tab.texts(css("button:has(.mark-specks) b")) == ["Dark specks"]

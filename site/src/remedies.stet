@@ -2,7 +2,7 @@
 // only ever asks for a fresh one.
 import ./causes { Cause }
 import ./chocolate { Chocolate }
-import ./evidence { Answer, is_chilled, standing }
+import ./evidence { Answer, may_be_chilled, standing }
 import ./finding { conclude, is_tasted }
 
 const use_it_now = "Use it now."
@@ -26,7 +26,7 @@ pub table explanation(cause: Cause) -> Str {
 // What to do with the bowl, which depends on how sure the answers make this cause.
 pub fn steps(cause: Cause, chocolate: Chocolate, answers: [Answer]) -> List<Text> {
   // She's told to use the bowl just when a strip that wasn't chilled has ruled out every fault.
-  spec has_passed = not answers.has(:saw(:fridge))
+  spec has_passed = not may_be_chilled(answers)
     and every other: Cause { standing(answers).has(other) == (other == :in_temper) }
   claim result.has(use_it_now) == (cause == :in_temper and has_passed)
 
@@ -35,7 +35,7 @@ pub fn steps(cause: Cause, chocolate: Chocolate, answers: [Answer]) -> List<Text
   claim (result.first() == taste_first)
     == not (cause.can_retemper or is_tasted(cause, answers) or conclude(answers).needs_tasting)
 
-  is_ready = standing(answers) == [Cause.in_temper] and not is_chilled(answers)
+  is_ready = standing(answers) == [Cause.in_temper] and not may_be_chilled(answers)
   remedy = remedy_for(cause, chocolate, is_ready)
   fits_the_melt = answers.any(
     answer => answer is :saw(sign) and sign.check == :melt and not answer.rules_out(cause, answers)

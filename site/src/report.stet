@@ -3,7 +3,7 @@ import icons { Icon }
 import ./bench
 import ./causes { Cause }
 import ./curve { Curve }
-import ./evidence { is_chilled }
+import ./evidence { may_be_chilled }
 import ./finding { Finding, Outlook, against, conclude, worth_another_try }
 import ./fresh_strip { FreshStripButton }
 import ./remedies
@@ -68,7 +68,7 @@ view Headline(found: Finding) {
       }
       <Doubts/>
     }
-    if is_chilled(bench.slip.answers) and found.outlook != :no {
+    if may_be_chilled(bench.slip.answers) and found.outlook != :no {
       <p class="caution">
         "A fridge can flatter a strip, so set one on the bench before you use the bowl."
       </p>

@@ -198,9 +198,9 @@ test "a strip that may have been chilled has the caution, unless it's stamped No
   expect verdict(tab) == ["Scorching", "No"] and tab.count(css(".caution")) == 0
 }
 
-test "a hard strip that isn't known to be chilled has enough crystals" {
+test "a hard strip that is known not to be chilled has enough crystals" {
   tab = open_tab("/")
-  place = each("On a cool bench", "Somewhere warm", "Can't tell")
+  place = each("On a cool bench", "Somewhere warm")
   answer(tab, [place])
   if place != "Somewhere warm" { pass_over(tab, 1) }
   answer(tab, ["Thin and level", "Dull all over", "Pale streaks", "Dry and hard"])

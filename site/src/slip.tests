@@ -3,8 +3,10 @@ import ./evidence { standing }
 import ./key { can_show }
 import ./signs { signs_of }
 
-// A slip that's asking for this check, with "can't tell" for all those before it.
+// A slip that's asking for this check, with "can't tell" for all those before it. Only a strip from
+// the bench is timed.
 fn asking(check: Check) -> Slip {
+  if check == :time { return after_ticks(Slip(), [:saw(:cool_bench)]) }
   after_ticks(Slip(), Check.all[..Int(check)].map(earlier => Answer.cant_tell(earlier)))
 }
 
