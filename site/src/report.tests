@@ -1,5 +1,5 @@
 import test_tabs { BrowserTab, css, open_tab }
-import ./helpers { answer, asked, change_to, pass_over, pass_over_all }
+import ./helpers { answer, asked, change_to, pass_over, pass_over_all, pass_over_to }
 
 with test_tabs
 
@@ -321,4 +321,59 @@ test "a clean melt doesn't outrank the other answers" {
     == ["Room too warm", "Overheating", "Stray fat or oil"]
   expect tab.has_text(css(".summary"), "These come nearest.")
   expect not tab.screen().contains("The taste counts most")
+}
+
+const no_fault_seen = "This strip showed no fault, but that doesn't prove the bowl."
+
+// The caption, the headline and the explanation of a cause that stands alone, and any caution.
+fn heading(tab: BrowserTab) -> List<Text> { tab.texts(css("#finding hgroup > *")) }
+
+fn vouches_for_the_bowl(tab: BrowserTab) -> Bool {
+  ["Passed", "The chocolate is in temper", "Use it now."].any(words => tab.screen().contains(words))
+}
+
+// A strip without a fault, from the coat to the snap.
+const flawless: List<Str> = [
+  "Thin and level", "Even shine", "One even colour", "Dry and hard", "Smooth", "Sharp snap",
+]
+
+test "a flawless strip that wasn't chilled has passed, and the bowl can be used" {
+  tab = open_tab("/")
+  answer(tab, [each("Somewhere warm", "On a cool bench")])
+  pass_over_to(tab, :coat)
+  answer(tab, flawless)
+  expect heading(tab) == [
+    "Passed",
+    "Nothing wrong",
+    "The chocolate is in temper. It has enough of the right crystals to set glossy and hard.",
+  ]
+  expect tab.texts(css("article li")).first() == "Use it now."
+}
+
+test "a flawless strip that may have been chilled hasn't passed" {
+  tab = open_tab("/")
+  answer(tab, [each("Can't tell", "Fridge or damp air")])
+  answer(tab, flawless)
+  answer(tab, ["Slow and creamy"])
+  expect heading(tab) == ["No fault seen", "Nothing wrong", no_fault_seen, fridge_caution]
+  expect verdict(tab) == ["Nothing wrong", "No need"] and not vouches_for_the_bowl(tab)
+  expect tab.texts(css("article li")).first() == "Don't use it until a fresh strip has passed."
+}
+
+test "the chocolate isn't said to be in temper while a fault stands beside Nothing wrong" {
+  tab = open_tab("/")
+  answer(tab, [each("On a cool bench", "Can't tell")])
+  pass_over_all(tab)
+  expect tab.texts(css("article header > *"))[..2] == ["Nothing wrong", no_fault_seen]
+  expect not vouches_for_the_bowl(tab)
+}
+
+test "if Nothing wrong only comes nearest, the bowl only may be in temper" {
+  tab = open_tab("/")
+  answer(tab, ["Somewhere warm"])
+  answer(tab, flawless[..5])
+  answer(tab, ["Crumbles"])
+  expect tab.texts(css("article header > *"))[..3]
+    == ["Nothing wrong", "The bowl may be in temper.", "Doesn't fit No. 8: Crumbles"]
+  expect not vouches_for_the_bowl(tab)
 }
