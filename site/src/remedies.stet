@@ -10,6 +10,11 @@ const use_it_now = "Use it now."
 const taste_first =
   "Keep the bowl, and taste a fresh strip. Go on only if that confirms this fault."
 
+// What's printed above a cause that stands alone.
+pub fn caption(cause: Cause) -> Str {
+  if cause == :in_temper { "Passed" } else { "Likely fault" }
+}
+
 pub table explanation(cause: Cause) -> Str {
   :in_temper     => "The chocolate is in temper. It has enough of the right crystals to set glossy and hard."
   :warm_room     => "The strip cooled too slowly to set well. The bowl itself may be fine."
@@ -44,6 +49,18 @@ pub fn steps(cause: Cause, chocolate: Chocolate, answers: [Answer]) -> List<Text
 
   caution: List<Text> = [taste_first]
   caution + remedy
+}
+
+// She may read only the top of the finding, so that vouches for the bowl just when the remedy does.
+pub proof fn passed_just_when_ready_to_use(cause: Cause, chocolate: Chocolate, answers: [Answer]) {
+  spec says_use_it = steps(cause, chocolate, answers).has(use_it_now)
+  claim (caption(cause) == "Passed") == says_use_it
+  claim explanation(cause).contains("The chocolate is in temper") == says_use_it
+
+  // The cause then stands alone, so its caption is shown.
+  claim if says_use_it {
+    conclude(answers).is_exact and conclude(answers).causes == [cause]
+  }
 }
 
 fn remedy_for(cause: Cause, chocolate: Chocolate, is_ready: Bool) -> List<Text> {

@@ -54,9 +54,7 @@ view Headline(found: Finding) {
         "Test a fresh strip before you give up on the bowl."
       </p>
     } else if found.causes is [cause] {
-      <p class="caption">
-        if cause == :in_temper { "Passed" } else { "Likely fault" }
-      </p>
+      <p class="caption">{remedies.caption(cause)}</p>
       <h3>{cause.title}</h3>
       <p>{remedies.explanation(cause)}</p>
     } else {
