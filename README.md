@@ -66,7 +66,9 @@ That the page shows what those functions decide, and in the right words, is only
    something wrong. A slip can't end with a ruinous cause standing unless the melt was asked, nor if
    the piece melted cleanly. "Nothing wrong" stands just when no defect is ticked.
    - *Proved:* a remedy says "Use it now." just when "Nothing wrong" stands alone and rule 7 doesn't
-     apply. *Tested:* otherwise that remedy says to wait until a fresh strip has passed.
+     apply. The caption is "Passed", and the explanation says "The chocolate is in temper", just when
+     a remedy says that. *Tested:* otherwise that remedy says to wait until a fresh strip has passed,
+     the explanation doesn't vouch for the bowl, and any caption is "No fault seen".
    - *Proved:* the remedy for a ruinous cause, whether it stands or only comes nearest, begins by
      telling you to keep the bowl and taste a fresh strip. That step is left out just when you've
      tasted that very fault, or the finding calls for the same advice above all its remedies.

@@ -10,12 +10,35 @@ const use_it_now = "Use it now."
 const taste_first =
   "Keep the bowl, and taste a fresh strip. Go on only if that confirms this fault."
 
-// What's printed above a cause that stands alone.
-pub fn caption(cause: Cause) -> Str {
-  if cause == :in_temper { "Passed" } else { "Likely fault" }
+// A strip that wasn't chilled has ruled out every fault.
+fn is_ready_to_use(answers: [Answer]) -> Bool {
+  standing(answers) == [Cause.in_temper] and not may_be_chilled(answers)
 }
 
-pub table explanation(cause: Cause) -> Str {
+// What's printed above a cause that stands alone.
+pub fn caption(cause: Cause, answers: [Answer]) -> Str {
+  if cause != :in_temper { return "Likely fault" }
+  if is_ready_to_use(answers) { "Passed" } else { "No fault seen" }
+}
+
+pub fn explanation(cause: Cause, answers: [Answer]) -> Str {
+  claim result.contains("The chocolate is in temper")
+    == (cause == :in_temper and is_ready_to_use(answers))
+
+  prove every other: Cause {
+    meaning(other).contains("The chocolate is in temper") == (other == :in_temper)
+  }
+
+  if cause != :in_temper or is_ready_to_use(answers) {
+    meaning(cause)
+  } else if standing(answers).has(cause) {
+    "This strip showed no fault, but that doesn't prove the bowl."
+  } else {
+    "The bowl may be in temper."
+  }
+}
+
+table meaning(cause: Cause) -> Str {
   :in_temper     => "The chocolate is in temper. It has enough of the right crystals to set glossy and hard."
   :warm_room     => "The strip cooled too slowly to set well. The bowl itself may be fine."
   :condensation  => "Damp settled on the strip and drew sugar to its surface. The bowl is probably fine."
@@ -40,8 +63,7 @@ pub fn steps(cause: Cause, chocolate: Chocolate, answers: [Answer]) -> List<Text
   claim (result.first() == taste_first)
     == not (cause.can_retemper or is_tasted(cause, answers) or conclude(answers).needs_tasting)
 
-  is_ready = standing(answers) == [Cause.in_temper] and not may_be_chilled(answers)
-  remedy = remedy_for(cause, chocolate, is_ready)
+  remedy = remedy_for(cause, chocolate, is_ready_to_use(answers))
   fits_the_melt = answers.any(
     answer => answer is :saw(sign) and sign.check == :melt and not answer.rules_out(cause, answers)
   )
@@ -54,8 +76,8 @@ pub fn steps(cause: Cause, chocolate: Chocolate, answers: [Answer]) -> List<Text
 // She may read only the top of the finding, so that vouches for the bowl just when the remedy does.
 pub proof fn passed_just_when_ready_to_use(cause: Cause, chocolate: Chocolate, answers: [Answer]) {
   spec says_use_it = steps(cause, chocolate, answers).has(use_it_now)
-  claim (caption(cause) == "Passed") == says_use_it
-  claim explanation(cause).contains("The chocolate is in temper") == says_use_it
+  claim (caption(cause, answers) == "Passed") == says_use_it
+  claim explanation(cause, answers).contains("The chocolate is in temper") == says_use_it
 
   // The cause then stands alone, so its caption is shown.
   claim if says_use_it {

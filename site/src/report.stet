@@ -54,9 +54,9 @@ view Headline(found: Finding) {
         "Test a fresh strip before you give up on the bowl."
       </p>
     } else if found.causes is [cause] {
-      <p class="caption">{remedies.caption(cause)}</p>
+      <p class="caption">{remedies.caption(cause, bench.slip.answers)}</p>
       <h3>{cause.title}</h3>
-      <p>{remedies.explanation(cause)}</p>
+      <p>{remedies.explanation(cause, bench.slip.answers)}</p>
     } else {
       <h3>"{found.causes.size} causes remain"</h3>
       if found.causes.any(cause => cause.can_retemper) {
@@ -89,7 +89,7 @@ view Remedy(cause: Cause, found: Finding) {
     if not is_alone {
       <header>
         <h4>{cause.title}</h4>
-        <p>{remedies.explanation(cause)}</p>
+        <p>{remedies.explanation(cause, bench.slip.answers)}</p>
         for answer in against(cause, bench.slip.answers) key answer.check() {
           <p class="against">"Doesn't fit {answer.citation()}"</p>
         }

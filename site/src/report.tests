@@ -24,6 +24,7 @@ test "a dull, streaked strip is short of seed, and is never rubbed or broken" {
     "Stir in finely grated tempered chocolate, about 10 g for every 500 g.",
     "Keep stirring until it's smooth, and then dip a fresh strip.",
   ]
+  expect heading(tab).first() == "Likely fault"
   expect tab.has_text(css(".summary"), "some good crystals, but too few")
   expect asked(tab).is_empty() and tab.count(css(".closed")) == 4
   expect tab.is_focused(css("#finding"))
@@ -68,7 +69,7 @@ test "if she can't tell anything, all ten are shown" {
 
   // For each cause in turn, these are a phrase of its explanation and one of its remedy.
   phrases: List<(Text, Text)> = [
-    ("is in temper", "Hold it at 31–32 °C"),
+    ("showed no fault", "Hold it at 31–32 °C"),
     ("cooled too slowly", "somewhere at 18–20 °C"),
     ("Damp settled", "keep this strip out"),
     ("warm and cool pockets", "reads 31–32 °C"),
