@@ -17,13 +17,16 @@ server. These need Node 22.15 or later:
     stet prove          # proves the claims
     stet release        # writes the site to site/dist
 
-## Questions for the owner
+## What the owner has settled
 
-1. **Should the slip go on asking once no cause fits?** Today it stops, spares the strip and names
-   the nearest causes. The melt could still tell her whether the bowl is ruined.
-2. **If a browser can't save, should every new tab ask from memory?** Today only the tab that
-   spoiled the strip knows of it (rule 1). Closing that gap would also stop a first-time visitor
-   with such a browser from inspecting her whole strip.
+1. **"Can't tell" at the first question allows for a fridge** (rule 7), though it breaks more strips.
+2. **Once no cause fits, the slip stops** (rule 8). A tick may be wrong, and you need the strip to
+   look again.
+3. **A bad taste outranks the other answers** (rule 9).
+4. **A browser that can't save doesn't make every new tab ask from memory,** and storage that's erased
+   while the page is closed looks like a first visit (rule 1).
+5. **"Fridge or damp air" is one box,** so a strip from damp air gets the allowance for cold too.
+6. **Too little seed and Overheating may remain together** after a chilled strip.
 
 ## The rules, and what's proved
 
@@ -112,7 +115,7 @@ fault at a time. If your chocolate's packet gives other temperatures, go by thos
 
 ## Where the brief was silent
 
-- The setting time is skipped after a fridge or a warm spot, where it would mislead.
+- The setting time is only asked for after a cool bench, since a fridge or a warm spot would skew it.
 - The strip counts as rubbed or broken as soon as that instruction is shown. The furthest check that
   you reached can be made again, but none before it that it would have spoiled.
 - A cleared answer is marked "ticked before", as the evidence may be gone. That rules nothing out.
@@ -122,7 +125,7 @@ fault at a time. If your chocolate's packet gives other temperatures, go by thos
   chocolate are lost. The slip says so until you start a new strip.
 - A bookmark or link that ends in `#spoiled-3` has strips 1 to 3 asked from memory.
 - The checks that are suggested for a fresh strip suppose that it will set on the bench.
-- If the answers rule out every cause, the slip says so. It shows the nearest, and what's against each.
+- If the answers rule out every cause, the slip says so, and lists what's against each that it names.
 
 ## The code
 
