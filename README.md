@@ -98,6 +98,8 @@ That the page shows what those functions decide, and in the right words, is only
    - *Proved:* without a bad taste, the nearest are exactly those with the fewest answers against
      them, and those with the fewest among the causes that fit the last answer. So every finding
      names a cause that fits the last answer.
+   - **Where this stops:** a taste counts only while it's ticked. Changing an earlier answer clears it
+     (rule 4), and the slip may then end without asking for the melt again.
 10. **A check is suggested for a fresh strip only if it could help.** *Proved:* the suggestions are
     exactly the checks where you ticked "Can't tell" and that, on a strip from the bench, could rule
     out one remaining cause and keep another. They're in the order of the checks.
