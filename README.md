@@ -6,8 +6,8 @@ looks, then how it feels, and only at the end how it snaps and melts.
 Choose your chocolate, and tick what you find. Causes are ruled through in the margin, and a wide
 window shows the answer that did it. The finished slip names the likely fault, says what to do with
 the bowl now, and is stamped with whether the chocolate can be tempered again. Tick another box to
-change an answer, or press **New strip** to start again. The slip is kept in your browser, and can
-be printed.
+change an answer, or press **New strip** to say what you did to the bowl and start again. The slip
+lists the bowl's earlier strips at its foot. It's kept in your browser, and can be printed.
 
 It's written in Stet, whose pages are experimental, and has only been tried in Chromium. There's no
 server. These need Node 22.15 or later:
@@ -21,7 +21,7 @@ server. These need Node 22.15 or later:
 
 1. **"Can't tell" at the first question allows for a fridge** (rule 7), though it breaks more strips.
 2. **Once no cause fits, the slip stops** (rule 8). A tick may be wrong, and you need the strip to
-   look again.
+   look again. It only goes on to the melt after an earlier bad taste (rules 13 and 14).
 3. **A bad taste outranks the other answers** (rule 9).
 4. **A browser that can't save doesn't make every new tab ask from memory,** and storage that's erased
    while the page is closed looks like a first visit (rule 1).
@@ -62,14 +62,16 @@ That the page shows what those functions decide, and in the right words, is only
    changes nothing.
 5. **The stamp agrees with the causes.** *Proved:* it's "No" just when every remaining cause ruins
    the chocolate and the melt was "Oily or waxy", "Gritty" or "Burnt". It's "Yes" or "No need" just
-   when none ruins it. Anything else, or no cause, is "Not certain".
+   when none ruins it. Anything else, or no cause, is "Not certain". Rule 13 has the two exceptions,
+   both for a bowl that's in doubt.
 6. **A good bowl isn't lightly written off, nor a bad one passed.** If only ruinous causes remain
    and you couldn't judge the melt, the slip names them all, but says to keep the bowl and taste a
    fresh strip before you follow their remedies. *Proved:* the stamp is never "No" unless you tasted
    something wrong. A slip can't end with a ruinous cause standing unless the melt was asked, nor if
    the piece melted cleanly. "Nothing wrong" stands just when no defect is ticked.
-   - *Proved:* a remedy says "Use it now." just when "Nothing wrong" stands alone and rule 7 doesn't
-     apply. The caption is "Passed", and the explanation says "The chocolate is in temper", just when
+   - *Proved:* a remedy says "Use it now." just when "Nothing wrong" stands alone, rule 7 doesn't
+     apply and rule 13 gives no warning.
+     The caption is "Passed", and the explanation says "The chocolate is in temper", just when
      a remedy says that. *Tested:* otherwise that remedy says to wait until a fresh strip has passed,
      the explanation doesn't vouch for the bowl, and any caption is "No fault seen".
    - *Proved:* the remedy for a ruinous cause, whether it stands or only comes nearest, begins by
@@ -94,15 +96,34 @@ That the page shows what those functions decide, and in the right words, is only
    - *Proved:* after "Oily or waxy", "Gritty" or "Burnt", the finding names only the cause with that
      taste. That cause can't be tempered again, and the stamp is never "Yes" or "No need". If another
      answer doesn't fit it, the stamp is "Not certain", and the finding calls for the advice to keep
-     the bowl and taste a fresh strip first. *Tested:* that its words say it won't temper again.
+     the bowl and taste a fresh strip first, unless the taste confirms an earlier strip's (rule 13).
+     *Tested:* that its words say it won't temper again.
    - *Proved:* without a bad taste, the nearest are exactly those with the fewest answers against
      them, and those with the fewest among the causes that fit the last answer. So every finding
      names a cause that fits the last answer.
-   - **Where this stops:** a taste counts only while it's ticked. Changing an earlier answer clears it
-     (rule 4), and the slip may then end without asking for the melt again.
 10. **A check is suggested for a fresh strip only if it could help.** *Proved:* the suggestions are
     exactly the checks where you ticked "Can't tell" and that, on a strip from the bench, could rule
     out one remaining cause and keep another. They're in the order of the checks.
+11. **"This bowl" lists the earlier strips, oldest first.** Each line has the strip's number, the
+    causes named and the stamp (or "Not finished"), any melt, and what you did next. That's Nothing,
+    "Tempered it again", or the remedy for a fault that the finding names and that doesn't ruin the
+    chocolate. "This is a new bowl" forgets the earlier strips, and the numbers go on.
+    - **Where this stops:** a slip that's unreadable or erased loses its record, and so any doubt.
+      Its notice says that the record is gone.
+12. **You aren't sent back to a remedy that has failed.** It counts as tried until a strip says
+    "Passed" or you temper the bowl again, and is marked with the latest strip that it followed. If a
+    finding stamped "Yes" names a tried cause and "Nothing wrong" is ruled out, it says to try its
+    first untried cause next, or else to temper again from the start.
+13. **A bad taste follows the bowl, which is never passed until a later strip has melted cleanly.**
+    The bowl is in doubt when the latest melt that you could judge on an earlier strip was bad. The
+    slip then always ends with the melt.
+    - A clean melt ends the doubt, and another bad taste becomes the one to confirm.
+    - The same bad taste confirms the fault. The stamp is "No", with no advice to try another strip.
+    - After "Can't tell" the stamp is "Not certain", with a warning not to use the bowl.
+    - **Earlier strips never rule a cause out or bring one back.**
+14. **A bad taste can't be lost by changing an earlier answer.** That slip too always ends with the
+    melt. Until you answer it again, the cleared taste goes into the record as that strip's melt. One
+    strip never confirms itself.
 
 These proofs take the key's table as given. *Proved* of the table: every cause can show some sign at
 each check, none hides behind another, and the melt tastes wrong just for the ruinous ones. Its 330
