@@ -8,6 +8,7 @@ import ./particulars { Particulars }
 import ./questions { Questions }
 import ./report { Report }
 import ./specimen { Specimen }
+import ./this_bowl { ThisBowl }
 
 const config = site.Config { base: "./" }
 
@@ -46,6 +47,7 @@ view Page() {
       <div>
         <Questions/>
         if bench.asking is none { <Report/> }
+        if not bench.slip.record.is_empty() { <ThisBowl/> }
       </div>
       <aside>
         <div class="pinned">

@@ -1,5 +1,6 @@
 // What the page keeps between visits, and every change that can be made to it.
 import json { Json }
+import ./bowl { Strip, verdict_of }
 import ./checks { Check }
 import ./chocolate { Chocolate }
 import ./evidence { Answer }
@@ -63,7 +64,8 @@ pub fn Bench.apply(edit self, change: Change) {
     :tick(answer) => @slip.tick(answer)
     :choose(kind) => @chocolate = kind
     :fresh_strip(dipped_at) => {
-      @slip = Slip()
+      strip = Strip { number: @strip_number, verdict: verdict_of(@slip), melt: @slip.melt() }
+      @slip = Slip(record: @slip.record + [strip])
 
       // Like a numbering stamp, it rolls over.
       @strip_number = @strip_number.checked_add(1) else 1

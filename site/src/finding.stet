@@ -7,7 +7,12 @@ import ./signs { Sign }
 import ./slip { Slip }
 
 // Whether the chocolate can be tempered again.
-pub type Outlook = no_need | yes | no | uncertain
+pub table Outlook | stamp: Str {
+  no_need | "No need"
+  yes | "Yes"
+  no | "No"
+  uncertain | "Not certain"
+}
 
 pub data Finding {
   // Every cause that fits all the answers, or if there's none, the one that she has tasted, or else

@@ -28,3 +28,33 @@ pub fn ticked(tab: BrowserTab) -> List<Text> { tab.texts(css(".check [aria-press
 
 // The question that's being asked, and then its instruction.
 pub fn asked(tab: BrowserTab) -> List<Text> { tab.texts(css(".asking hgroup > *")) }
+
+// Too little stirring and Too little seed remain.
+pub const streaky: List<Str> = [
+  "On a cool bench", "Late", "Thin and level", "Dull in places", "Pale streaks", "Soft or melting",
+  "Greasy", "Soft break", "Gone at once",
+]
+
+// Only Nothing wrong stands, and the strip hasn't been tasted.
+pub const flawless: List<Str> = [
+  "On a cool bench", "On time", "Thin and level", "Even shine", "One even colour", "Dry and hard",
+  "Smooth", "Sharp snap",
+]
+
+// It tastes burnt, though the other answers don't fit Scorching.
+pub const acrid: List<Str> = [
+  "On a cool bench", "Very late", "One even colour", "Soft or melting", "Greasy", "Bends", "Burnt",
+]
+
+pub fn dip(tab: BrowserTab) {
+  tab.click("New strip")
+  tab.click("I've dipped it")
+}
+
+// The lines under "This bowl", with bars between their cells.
+pub fn record(tab: BrowserTab) -> List<Text> {
+  List.filled_by(
+    tab.count(css("#this-bowl tbody tr")),
+    at => tab.texts(css("#this-bowl tbody tr:nth-child({at + 1}) > *")).join(" | "),
+  )
+}

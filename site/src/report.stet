@@ -4,7 +4,7 @@ import ./bench
 import ./causes { Cause }
 import ./curve { Curve }
 import ./evidence { may_be_chilled }
-import ./finding { Finding, Outlook, against, conclude, worth_another_try }
+import ./finding { Finding, against, conclude, worth_another_try }
 import ./fresh_strip { FreshStripButton }
 import ./remedies
 
@@ -17,7 +17,7 @@ pub view Report() {
       <Headline found={@found}/>
       <p class="stamp outlook-{@found.outlook.name}">
         <span class="caption">"Temper again? "</span>
-        <strong>{stamp(@found.outlook)}</strong>
+        <strong>{@found.outlook.stamp}</strong>
       </p>
     </div>
     if @found.needs_tasting {
@@ -35,13 +35,6 @@ pub view Report() {
       <button on.click={Window.print()}><Icon name={icons.printer}/>"Print this slip"</button>
     </footer>
   </section>
-}
-
-table stamp(outlook: Outlook) -> Str {
-  :no_need   => "No need"
-  :yes       => "Yes"
-  :no        => "No"
-  :uncertain => "Not certain"
 }
 
 view Headline(found: Finding) {

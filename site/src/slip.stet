@@ -1,5 +1,6 @@
 // One inspection of one strip.
 import json { Json }
+import ./bowl { Strip }
 import ./checks { Check, Wear }
 import ./evidence { Answer, is_needed, next_check }
 
@@ -10,6 +11,8 @@ pub type Slip {
   wear_at_last_tick: Wear,
   // For each check, the last answer that it had, even if that has since been cleared.
   remembered: List<Answer>,
+  // The earlier strips from this bowl, oldest first.
+  pub readonly record: List<Strip> = [],
 }
   // The answers are in the order of the checks, with at most one for each.
   // allow(slow-guard): A slip has at most nine answers.
@@ -22,10 +25,10 @@ pub type Slip {
 
 pub Slip is Json { wear_at_last_tick as "wear" }
 
-pub fn Slip.new() -> Slip {
-  claim result.answers.is_empty() and result.wear() == :intact
+pub fn Slip.new(take record: List<Strip> = []) -> Slip {
+  claim result.answers.is_empty() and result.wear() == :intact and result.record == record
 
-  Slip { answers: [], wear_at_last_tick: :intact, remembered: [] }
+  Slip { answers: [], wear_at_last_tick: :intact, remembered: [], record }
 }
 
 // The same slip, for a strip that anything may have been done to.
@@ -80,6 +83,7 @@ pub fn Slip.tick(edit self, answer: Answer) {
 
   answers = @answers_before(check) + [answer]
   self = Slip {
+    ..self,
     answers,
     wear_at_last_tick: wear_after_asking(next_check(answers), @wear()),
     remembered: @remembered.filter(other => other.check() != check) + [answer],
@@ -94,6 +98,9 @@ pub fn Slip.answers_before(self, check: Check) -> List<Answer> {
 pub fn Slip.last_ticked(self, check: Check) -> Answer? {
   @remembered.first_where(answer => answer.check() == check)
 }
+
+// The melt that goes into the record.
+pub fn Slip.melt(self) -> Answer? { @answers.first_where(answer => answer.check() == :melt) }
 
 // Whether the strip is still fit for a check. If it isn't, the check is asked from memory.
 pub fn Slip.can_inspect(self, check: Check) -> Bool { @wear().rank <= check.leaves.rank }

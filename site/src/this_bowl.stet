@@ -1,0 +1,40 @@
+// The record of the bowl's earlier strips, at the foot of the slip.
+import fields
+import extra/data_table { Query }
+import ./bench
+import ./bowl { Strip }
+
+// Strip numbers can roll over, so a line is known by its position.
+data Line { position: Int, strip: Text, causes: Text, stamp: Text, melt: Text }
+
+Line is fields.Fields
+
+fn line_for(position: Int, strip: Strip) -> Line {
+  Line {
+    position,
+    strip: "Strip {strip.number}",
+    causes: strip.verdict.map(said => said.causes.map(cause => cause.title).join(", "))
+      else "Not finished",
+    stamp: strip.verdict?.outlook.stamp else "—",
+    melt: strip.melt?.label() else "—",
+  }
+}
+
+pub view ThisBowl() {
+  live lines = List.filled_by(bench.slip.record.size, at => line_for(at, bench.slip.record[at]))
+  live columns = [
+    data_table.column("strip", "Strip", sortable: false),
+    data_table.column("causes", "Finding", sortable: false, cell_class: "wrap"),
+    data_table.column("stamp", "Temper again?", sortable: false),
+    data_table.column("melt", "Melt", sortable: false),
+  ]
+
+  // One page holds every line, so that they're all printed.
+  live query = Query { page_size: @lines.size }
+  live table = data_table.table(@lines, line => "{line.position}", @columns, @query)
+
+  <section id="this-bowl">
+    <h2 class="caption">"This bowl"</h2>
+    <data_table.Table table={@table} label="This bowl" class="record"/>
+  </section>
+}
