@@ -1,8 +1,7 @@
 import site
-import widgets/dialog
 import ./bench
 import ./bench_record { Bench }
-import ./fresh_strip { FreshStripButton }
+import ./fresh_strip { FreshStripButton, FreshStripDialog }
 import ./margin { Margin }
 import ./particulars { Particulars }
 import ./questions { Questions }
@@ -15,7 +14,7 @@ const config = site.Config { base: "./" }
 // The strip's wear is only reset once she has said that she has a fresh one, and nothing else on
 // the page can write over the slip.
 claim before Bench.apply(_, change) {
-  if change is :fresh_strip(_) { dialog.confirm(accept: "I've dipped it") returned true }
+  if change is :fresh_strip(_, done) { fresh_strip.ask_to_dip returned some(done) }
 }
 
 claim never uses Storage.set except [bench.save]
@@ -56,6 +55,6 @@ view Page() {
         </div>
       </aside>
     </div>
-    <dialog.ConfirmDialog/>
+    <FreshStripDialog/>
   </main>
 }

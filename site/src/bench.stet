@@ -2,6 +2,7 @@
 // that the strip has been broken.
 import storage
 import ./bench_record { Bench, Change, restore }
+import ./bowl { Treatment }
 import ./chocolate { Chocolate }
 import ./evidence { Answer, next_check, standing }
 import ./unsaved_wear
@@ -28,7 +29,7 @@ pub fn tick(answer: Answer) { save(:tick(answer)) }
 
 pub fn choose(kind: Chocolate) { save(:choose(kind)) }
 
-pub fn start_fresh_strip() { save(:fresh_strip(Clock.now())) }
+pub fn start_fresh_strip(done: Treatment) { save(:fresh_strip(Clock.now(), done)) }
 
 task recall_unsaved_wear {
   if unsaved_wear.covers(@strip_number) { save(:lose_track) }

@@ -1,6 +1,6 @@
 // What the page keeps between visits, and every change that can be made to it.
 import json { Json }
-import ./bowl { Strip, verdict_of }
+import ./bowl { Strip, Treatment, verdict_of }
 import ./checks { Check }
 import ./chocolate { Chocolate }
 import ./evidence { Answer }
@@ -40,13 +40,17 @@ pub fn restore(text: Str) -> Bench {
   Bench { slip: Slip().used_up(), was_slip_lost: true }
 }
 
-pub type Change = tick(Answer) | choose(Chocolate) | fresh_strip(dipped_at: Moment) | lose_track
+pub type Change =
+  | tick(Answer)
+  | choose(Chocolate)
+  | fresh_strip(dipped_at: Moment, done: Treatment)
+  | lose_track
 
 pub fn Bench.apply(edit self, change: Change) {
   claim never panics
 
   // Only a fresh strip takes any wear away.
-  claim if change is :fresh_strip(_) {
+  claim if change is :fresh_strip(_, _) {
     @slip.answers.is_empty() and @slip.wear() == :intact
   } else {
     @slip.wear().rank >= old @slip.wear().rank
@@ -58,14 +62,35 @@ pub fn Bench.apply(edit self, change: Change) {
   }
 
   claim @was_slip_lost
-    == (change is :lose_track or (old @was_slip_lost and change is not :fresh_strip(_)))
+    == (change is :lose_track or (old @was_slip_lost and change is not :fresh_strip(_, _)))
+
+  // A fresh strip adds a line to the record, unless it's from a new bowl. Nothing else alters it.
+  claim match change {
+    :fresh_strip(_, :new_bowl) => @slip.record.is_empty()
+    :fresh_strip(_, done) => @slip.record
+      == old @slip.record + [
+        Strip {
+          number: old @strip_number,
+          verdict: verdict_of(old @slip),
+          melt: old @slip.melt(),
+          done_next: done,
+        },
+      ]
+    else => @slip.record == old @slip.record
+  }
 
   match change {
     :tick(answer) => @slip.tick(answer)
     :choose(kind) => @chocolate = kind
-    :fresh_strip(dipped_at) => {
-      strip = Strip { number: @strip_number, verdict: verdict_of(@slip), melt: @slip.melt() }
-      @slip = Slip(record: @slip.record + [strip])
+    :fresh_strip(dipped_at, done) => {
+      strip = Strip {
+        number: @strip_number,
+        verdict: verdict_of(@slip),
+        melt: @slip.melt(),
+        done_next: done,
+      }
+
+      @slip = if done == :new_bowl { Slip() } else { Slip(record: @slip.record + [strip]) }
 
       // Like a numbering stamp, it rolls over.
       @strip_number = @strip_number.checked_add(1) else 1

@@ -46,8 +46,9 @@ pub const acrid: List<Str> = [
   "On a cool bench", "Very late", "One even colour", "Soft or melting", "Greasy", "Bends", "Burnt",
 ]
 
-pub fn dip(tab: BrowserTab) {
+pub fn dip(tab: BrowserTab, after: Str = "Nothing") {
   tab.click("New strip")
+  tab.click(after)
   tab.click("I've dipped it")
 }
 

@@ -5,7 +5,7 @@ import ./bench
 import ./bowl { Strip }
 
 // Strip numbers can roll over, so a line is known by its position.
-data Line { position: Int, strip: Text, causes: Text, stamp: Text, melt: Text }
+data Line { position: Int, strip: Text, causes: Text, stamp: Text, melt: Text, done_next: Text }
 
 Line is fields.Fields
 
@@ -17,6 +17,7 @@ fn line_for(position: Int, strip: Strip) -> Line {
       else "Not finished",
     stamp: strip.verdict?.outlook.stamp else "—",
     melt: strip.melt?.label() else "—",
+    done_next: strip.done_next.label(),
   }
 }
 
@@ -27,6 +28,7 @@ pub view ThisBowl() {
     data_table.column("causes", "Finding", sortable: false, cell_class: "wrap"),
     data_table.column("stamp", "Temper again?", sortable: false),
     data_table.column("melt", "Melt", sortable: false),
+    data_table.column("done_next", "What you did", sortable: false, cell_class: "wrap"),
   ]
 
   // One page holds every line, so that they're all printed.

@@ -7,7 +7,7 @@ test "the record lists the earlier strips, oldest first, and outlasts a reload o
   tab = open_tab("/")
   answer(tab, streaky)
   expect not tab.is_visible(css("#this-bowl"))
-  dip(tab)
+  dip(tab, after: "Too little seed")
   for ticks in [flawless[..], streaky[..2], acrid[..]] {
     answer(tab, ticks)
     dip(tab)
@@ -17,10 +17,10 @@ test "the record lists the earlier strips, oldest first, and outlasts a reload o
   tab.reload()
   expect tab.texts(css("#this-bowl h2")) == ["This bowl"]
   expect record(tab) == [
-    "Strip 1 | Too little stirring, Too little seed | Yes | Gone at once",
-    "Strip 2 | Nothing wrong | No need | —",
-    "Strip 3 | Not finished | — | —",
-    "Strip 4 | Scorching | Not certain | Burnt",
+    "Strip 1 | Too little stirring, Too little seed | Yes | Gone at once | Too little seed",
+    "Strip 2 | Nothing wrong | No need | — | Nothing",
+    "Strip 3 | Not finished | — | — | Nothing",
+    "Strip 4 | Scorching | Not certain | Burnt | Nothing",
   ]
 }
 

@@ -1,0 +1,67 @@
+import test_tabs { BrowserTab, css, open_tab }
+import ./helpers { acrid, answer, change_to, dip, flawless, pass_over_all, record, streaky, ticked }
+
+with test_tabs
+
+// Opens the dialog, and reads what it offers besides the three choices that it always has.
+fn remedies_offered(tab: BrowserTab) -> Text {
+  tab.click("New strip")
+  choices = tab.texts(css("dialog label"))
+  expect choices[0] == "Nothing" and tab.is_checked("Nothing")
+  expect choices[choices.size - 2..] == ["Tempered it again", "This is a new bowl"]
+  choices[1..choices.size - 2].join(", ")
+}
+
+test "what she did counts only once she has dipped" {
+  tab = open_tab("/")
+  answer(tab, streaky)
+  expect remedies_offered(tab) == "Too little stirring, Too little seed"
+  expect tab.is_visible("What did you do to the bowl?")
+  tab.click("Too little stirring")
+  if each(true, false) { tab.click("Keep this slip") } else { tab.press("escape") }
+  expect ticked(tab).size == 9 and record(tab).is_empty()
+  tab.click("Test a fresh strip")
+  expect tab.is_checked("Nothing")
+  tab.click("Too little stirring")
+  tab.click("I've dipped it")
+  expect tab.texts(css(".serial, .tally")) == ["No. 0002", "10 of 10 left"]
+  expect record(tab)
+    == ["Strip 1 | Too little stirring, Too little seed | Yes | Gone at once | Too little stirring"]
+}
+
+test "no remedy is offered for a good strip, a ruined one or an unfinished slip" {
+  tab = open_tab("/")
+  answer(tab, each(flawless[..], acrid[..], streaky[..8]))
+  expect remedies_offered(tab) == ""
+}
+
+test "a remedy is offered for each named fault that doesn't ruin the chocolate" {
+  tab = open_tab("/")
+  pass_over_all(tab)
+  expect remedies_offered(tab)
+    == "Room too warm, Condensation, Too little stirring, Over-crystallised, Too little seed, Overheating"
+  tab.click("I've dipped it")
+
+  // These only come nearest.
+  answer(tab, ["On a cool bench", "In patches", "Thick and ridged"])
+  expect remedies_offered(tab) == "Too little stirring, Over-crystallised, Too little seed"
+}
+
+test "a new bowl has no record, and the strip numbers go on" {
+  tab = open_tab("/")
+  dip(tab, after: "Tempered it again")
+  expect record(tab) == ["Strip 1 | Not finished | — | — | Tempered it again"]
+  dip(tab, after: "This is a new bowl")
+  expect tab.texts(css(".serial")) == ["No. 0003"] and not tab.is_visible(css("#this-bowl"))
+}
+
+test "a remedy stops being picked if another tab withdraws its finding" {
+  (first, second) = (open_tab("/"), open_tab("/"))
+  answer(first, streaky)
+  first.click("New strip")
+  first.click("Too little seed")
+  change_to(second, "On time")
+  expect first.is_checked("Nothing") and first.count(css("dialog label")) == 3
+  first.click("I've dipped it")
+  expect record(second) == ["Strip 1 | Not finished | — | — | Nothing"]
+}
