@@ -5,3 +5,8 @@ h2.caption {
   font-size: 0.95rem;
   break-after: avoid;
 }
+
+.record { padding: 0.25rem var(--gutter) 0.75rem }
+.record :global(:is(th, td)) { border-color: var(--rule); background: var(--paper); vertical-align: baseline }
+.record :global(tr) { border-color: var(--rule); break-inside: avoid }
+.record :global(tr > :first-child) { white-space: nowrap }

@@ -28,7 +28,7 @@ pub view ThisBowl() {
     data_table.column("causes", "Finding", sortable: false, cell_class: "wrap"),
     data_table.column("stamp", "Temper again?", sortable: false),
     data_table.column("melt", "Melt", sortable: false),
-    data_table.column("done_next", "What you did", sortable: false, cell_class: "wrap"),
+    data_table.column("done_next", "Remedy tried", sortable: false, cell_class: "wrap"),
   ]
 
   // One page holds every line, so that they're all printed.
@@ -37,6 +37,6 @@ pub view ThisBowl() {
 
   <section id="this-bowl">
     <h2 class="caption">"This bowl"</h2>
-    <data_table.Table table={@table} label="This bowl" class="record"/>
+    <div class="record"><data_table.Table table={@table} label="This bowl"/></div>
   </section>
 }

@@ -1,5 +1,5 @@
 import test_tabs { css, open_tab }
-import ./helpers { acrid, answer, dip, flawless, record, streaky }
+import ./helpers { acrid, answer, dip, flawless, pass_over_all, record, streaky }
 
 with test_tabs
 
@@ -30,4 +30,23 @@ test "a long record is shown whole" {
   for _ in 0..27 { dip(tab) }
   expect tab.texts(css("#this-bowl tbody tr > :first-child"))
     == List.filled_by(27, at => "Strip {at + 1}")
+}
+
+test "the longest line fits at any width, and is printed" {
+  set_time_limit(120s)
+  tab = open_tab("/")
+  tab.set_reduced_motion(true)
+  pass_over_all(tab)
+  dip(tab, after: "Too little stirring")
+  for width in [340, 720, 980, 1280] {
+    tab.resize(width, 740)
+    edge = tab.bounding_box(css("#this-bowl"))
+    last = tab.bounding_box(css("#this-bowl td:last-child"))
+    expect last.x + last.width <= edge.x + edge.width
+    expect not tab.overflows_horizontally(css("html"))
+  }
+
+  on_screen = record(tab)
+  tab.set_printing(true)
+  expect record(tab) == on_screen and on_screen[0].contains("Scorching | Not certain | Can't tell")
 }
