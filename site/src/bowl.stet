@@ -1,7 +1,8 @@
 // The record of a bowl's earlier strips, and what follows from it.
 import ./causes { Cause }
 import ./evidence { Answer, next_check }
-import ./finding { Outlook, conclude }
+import ./finding { Finding, Outlook, conclude }
+import ./remedies { caption, is_ready_to_use }
 import ./slip { Slip }
 
 // What she did to the bowl between one strip and the next.
@@ -17,7 +18,7 @@ pub fn Treatment.label(self) -> Str {
 }
 
 // What a finished slip said. It's kept as she read it, even if the key is changed later.
-pub data Verdict { causes: List<Cause>, outlook: Outlook }
+pub data Verdict { causes: List<Cause>, outlook: Outlook, has_passed: Bool }
 
 // A line of the record. It has no verdict if its slip wasn't finished.
 pub data Strip { number: Int, verdict: Verdict?, melt: Answer?, done_next: Treatment }
@@ -25,11 +26,21 @@ pub data Strip { number: Int, verdict: Verdict?, melt: Answer?, done_next: Treat
 pub fn verdict_of(slip: Slip) -> Verdict? {
   spec found = conclude(slip.answers)
   claim (result is none) == (next_check(slip.answers) is not none)
-  claim if result is some(said) { said.causes == found.causes and said.outlook == found.outlook }
+  claim if result is some(said) {
+    said.causes == found.causes and said.outlook == found.outlook
+  }
+
+  claim if result is some(said) {
+    said.has_passed == (caption(:in_temper, slip.answers) == "Passed")
+  }
 
   if next_check(slip.answers) is not none { return none }
   concluded = conclude(slip.answers)
-  Verdict { causes: concluded.causes, outlook: concluded.outlook }
+  Verdict {
+    causes: concluded.causes,
+    outlook: concluded.outlook,
+    has_passed: is_ready_to_use(slip.answers),
+  }
 }
 
 // What she can say that she did after this slip.
@@ -37,10 +48,68 @@ pub fn treatments(slip: Slip) -> List<Treatment> {
   claim result.has(:nothing) and result.has(:tempered_again) and result.has(:new_bowl)
   claim every cause: Cause {
     result.has(:remedy(cause))
-      == (cause != :in_temper and cause.can_retemper and verdict_of(slip) is some(said) and said.causes.has(cause))
+      == (cause != :in_temper
+        and cause.can_retemper
+        and verdict_of(slip) is some(said)
+        and said.causes.has(cause))
   }
 
   named = verdict_of(slip)?.causes else []
   faults = named.filter(cause => cause != :in_temper and cause.can_retemper)
-  [Treatment.nothing] + faults.map(cause => Treatment.remedy(cause)) + [Treatment.tempered_again, :new_bowl]
+  [Treatment.nothing]
+    + faults.map(cause => Treatment.remedy(cause))
+    + [Treatment.tempered_again, :new_bowl]
+}
+
+// The remedy followed this strip. No strip has passed since, and she hasn't tempered the bowl
+// again.
+spec fn still_counts(record: [Strip], at: Int, cause: Cause) -> Bool {
+  record[at].done_next == :remedy(cause) and every later in at + 1..record.size {
+    record[later].done_next != :tempered_again and record[later].verdict?.has_passed != true
+  }
+}
+
+// The number of the latest strip after which she tried this cause's remedy, if that still counts.
+pub fn tried_after(record: [Strip], cause: Cause) -> Int? {
+  claim (result is none) == every at in 0..record.size { not still_counts(record, at, cause) }
+  claim if result is some(number) {
+    any at in 0..record.size {
+      record[at].number == number
+        and still_counts(record, at, cause)
+        and every later in at + 1..record.size { record[later].done_next != :remedy(cause) }
+    }
+  }
+
+  latest = try record.last_where(
+    strip => strip.done_next == :remedy(cause)
+      or strip.done_next == :tempered_again
+      or strip.verdict?.has_passed == true
+  )
+  if latest.done_next == :remedy(cause) { latest.number } else { none }
+}
+
+pub type Advice = remedy(Cause) | temper_again
+
+// What to try, if the finding would otherwise send her back to a remedy that has failed.
+pub fn try_next(found: Finding, record: [Strip]) -> Advice? {
+  spec names_a_tried_cause = any cause in found.causes { tried_after(record, cause) is not none }
+  claim (result is not none)
+    == (found.outlook == :yes and not found.causes.has(:in_temper) and names_a_tried_cause)
+  claim if result == :temper_again {
+    every cause in found.causes { tried_after(record, cause) is not none }
+  }
+
+  claim if result is some(:remedy(cause)) {
+    tried_after(record, cause) is none and any at in 0..found.causes.size {
+      found.causes[at] == cause
+        and every earlier in 0..at { tried_after(record, found.causes[earlier]) is not none }
+    }
+  }
+
+  if found.outlook != :yes or found.causes.has(:in_temper) { return none }
+  if found.causes.all(cause => tried_after(record, cause) is none) { return none }
+
+  untried =
+    found.causes.first_where(cause => tried_after(record, cause) is none) else return :temper_again
+  Advice.remedy(untried)
 }

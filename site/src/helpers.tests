@@ -29,6 +29,9 @@ pub fn ticked(tab: BrowserTab) -> List<Text> { tab.texts(css(".check [aria-press
 // The question that's being asked, and then its instruction.
 pub fn asked(tab: BrowserTab) -> List<Text> { tab.texts(css(".asking hgroup > *")) }
 
+// The headline, and then the stamp's answer to "Temper again?"
+pub fn verdict(tab: BrowserTab) -> List<Text> { tab.texts(css("#finding h3, .stamp strong")) }
+
 // Too little stirring and Too little seed remain.
 pub const streaky: List<Str> = [
   "On a cool bench", "Late", "Thin and level", "Dull in places", "Pale streaks", "Soft or melting",

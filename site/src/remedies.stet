@@ -11,7 +11,7 @@ const taste_first =
   "Keep the bowl, and taste a fresh strip. Go on only if that confirms this fault."
 
 // A strip that wasn't chilled has ruled out every fault.
-fn is_ready_to_use(answers: [Answer]) -> Bool {
+pub fn is_ready_to_use(answers: [Answer]) -> Bool {
   standing(answers) == [Cause.in_temper] and not may_be_chilled(answers)
 }
 

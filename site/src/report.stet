@@ -1,6 +1,7 @@
 // The foot of a finished slip.
 import icons { Icon }
 import ./bench
+import ./bowl { tried_after, try_next }
 import ./causes { Cause }
 import ./curve { Curve }
 import ./evidence { may_be_chilled }
@@ -38,6 +39,8 @@ pub view Report() {
 }
 
 view Headline(found: Finding) {
+  advice = try_next(found, bench.slip.record)
+
   <hgroup>
     if not found.is_exact {
       <h3>"No one cause fits every answer"</h3>
@@ -49,15 +52,21 @@ view Headline(found: Finding) {
     } else if found.causes is [cause] {
       <p class="caption">{remedies.caption(cause, bench.slip.answers)}</p>
       <h3>{cause.title}</h3>
+      <TriedMark cause={cause}/>
       <p>{remedies.explanation(cause, bench.slip.answers)}</p>
     } else {
       <h3>"{found.causes.size} causes remain"</h3>
-      if found.causes.any(cause => cause.can_retemper) {
+      if advice is none and found.causes.any(cause => cause.can_retemper) {
         <p class="approach">
           "The easiest to put right comes first. Begin there, and go on only if a fresh strip is no better."
         </p>
       }
       <Doubts/>
+    }
+    match advice {
+      some(:remedy(cause)) => <p class="try-next">"Try next: {cause.title}"</p>
+      some(:temper_again) => <p class="try-next">"Try next: temper it again from the start."</p>
+      none => {}
     }
     if may_be_chilled(bench.slip.answers) and found.outlook != :no {
       <p class="caution">
@@ -65,6 +74,12 @@ view Headline(found: Finding) {
       </p>
     }
   </hgroup>
+}
+
+view TriedMark(cause: Cause) {
+  number = tried_after(bench.slip.record, cause) else return
+
+  <p class="tried">"Tried after strip {number}"</p>
 }
 
 view Doubts() {
@@ -82,6 +97,7 @@ view Remedy(cause: Cause, found: Finding) {
     if not is_alone {
       <header>
         <h4>{cause.title}</h4>
+        <TriedMark cause={cause}/>
         <p>{remedies.explanation(cause, bench.slip.answers)}</p>
         for answer in against(cause, bench.slip.answers) key answer.check() {
           <p class="against">"Doesn't fit {answer.citation()}"</p>

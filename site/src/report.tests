@@ -1,10 +1,7 @@
 import test_tabs { BrowserTab, css, open_tab }
-import ./helpers { answer, asked, change_to, pass_over, pass_over_all, pass_over_to }
+import ./helpers { answer, asked, change_to, pass_over, pass_over_all, pass_over_to, verdict }
 
 with test_tabs
-
-// The headline, and then the stamp's answer to "Temper again?"
-fn verdict(tab: BrowserTab) -> List<Text> { tab.texts(css("#finding h3, .stamp strong")) }
 
 const keep_the_bowl = "Keep the bowl, and taste a fresh strip first. The remedies below apply only if that confirms the fault."
 
