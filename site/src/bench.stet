@@ -4,7 +4,7 @@ import storage
 import ./bench_record { Bench, Change, restore }
 import ./bowl { Treatment }
 import ./chocolate { Chocolate }
-import ./evidence { Answer, next_check, standing }
+import ./evidence { Answer, standing }
 import ./unsaved_wear
 
 live saved = storage.slot(
@@ -22,7 +22,7 @@ pub live slip = @saved.value.slip
 pub live strip_number = @saved.value.strip_number
 pub live dipped_at = @saved.value.dipped_at
 pub live was_slip_lost = @saved.value.was_slip_lost
-pub live asking = next_check(@slip.answers)
+pub live asking = @slip.asking()
 pub live causes = standing(@slip.answers)
 
 pub fn tick(answer: Answer) { save(:tick(answer)) }

@@ -1,5 +1,3 @@
-import ./evidence { next_check }
-
 test "whatever the page saves is restored as it was" (changes: List<Change>) {
   var bench = Bench {}
   for change in changes {
@@ -7,6 +5,6 @@ test "whatever the page saves is restored as it was" (changes: List<Change>) {
     expect restore(json.encode(bench)) == bench
 
     // Most generated ticks are for a check that isn't open yet, so move the slip along.
-    if next_check(bench.slip.answers) is some(check) { bench.apply(:tick(:cant_tell(check))) }
+    if bench.slip.asking() is some(check) { bench.apply(:tick(:cant_tell(check))) }
   }
 }

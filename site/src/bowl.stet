@@ -1,6 +1,6 @@
 // The record of a bowl's earlier strips, and what follows from it.
 import ./causes { Cause }
-import ./evidence { Answer, next_check }
+import ./evidence { Answer }
 import ./finding { Finding, Outlook, conclude }
 import ./remedies { caption, is_ready_to_use }
 import ./slip { Slip }
@@ -25,7 +25,7 @@ pub data Strip { number: Int, verdict: Verdict?, melt: Answer?, done_next: Treat
 
 pub fn verdict_of(slip: Slip) -> Verdict? {
   spec found = conclude(slip.answers)
-  claim (result is none) == (next_check(slip.answers) is not none)
+  claim (result is none) == (slip.asking() is not none)
   claim if result is some(said) {
     said.causes == found.causes and said.outlook == found.outlook
   }
@@ -34,7 +34,7 @@ pub fn verdict_of(slip: Slip) -> Verdict? {
     said.has_passed == (caption(:in_temper, slip.answers) == "Passed")
   }
 
-  if next_check(slip.answers) is not none { return none }
+  if slip.asking() is not none { return none }
   concluded = conclude(slip.answers)
   Verdict {
     causes: concluded.causes,
@@ -112,4 +112,34 @@ pub fn try_next(found: Finding, record: [Strip]) -> Advice? {
   untried =
     found.causes.first_where(cause => tried_after(record, cause) is none) else return :temper_again
   Advice.remedy(untried)
+}
+
+// An earlier strip tasted wrong, and she hasn't been able to judge a melt since.
+pub data Doubt { strip_number: Int, taste: Answer }
+
+spec fn is_latest_judged(record: [Strip], at: Int) -> Bool {
+  record[at].melt is some(:saw(_))
+    and every later in at + 1..record.size { record[later].melt is not some(:saw(_)) }
+}
+
+pub fn doubt_in(record: [Strip]) -> Doubt? {
+  claim if result is not none {
+    any at in 0..record.size { is_latest_judged(record, at) }
+  }
+
+  claim every at in 0..record.size {
+    if is_latest_judged(record, at) {
+      if record[at].melt is some(:saw(:oily | :gritty | :burnt)) {
+        result is some(doubt)
+          and doubt.strip_number == record[at].number
+          and record[at].melt == doubt.taste
+      } else {
+        result is none
+      }
+    }
+  }
+
+  judged = try record.last_where(strip => strip.melt is some(:saw(_)))
+  taste = try judged.melt
+  if taste.is_bad_taste() { Doubt { strip_number: judged.number, taste } } else { none }
 }

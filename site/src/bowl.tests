@@ -1,5 +1,7 @@
 import test_tabs { BrowserTab, css, open_tab }
-import ./helpers { answer, asked, dip, flawless, pass_over, record, streaky, ticked, verdict }
+import ./helpers {
+  acrid, answer, asked, change_to, dip, flawless, pass_over, record, streaky, ticked, verdict,
+}
 
 with test_tabs
 
@@ -96,4 +98,59 @@ test "a slip that was saved without a record opens with its ticks, and begins on
   dip(tab, after: seed)
   answer(tab, streaky)
   expect advice(tab) == ["Try next: Too little stirring", stirring, seed, "Tried after strip 3"]
+}
+
+const how_does_it_melt = "How does it melt?"
+
+// Strip 2, after a strip that tasted burnt.
+fn open_in_doubt(after: Str = "Nothing") -> BrowserTab {
+  tab = open_tab("/")
+  answer(tab, acrid)
+  expect verdict(tab).last() == "Not certain"
+  dip(tab, after: after)
+  tab
+}
+
+test "a bowl that tasted wrong is tasted on every strip, until one melts cleanly" {
+  tab = open_in_doubt(after: "Tempered it again")
+  answer(tab, flawless)
+  expect tab.texts(css(".standing")) == ["Nothing wrong"] and asked(tab).first() == how_does_it_melt
+  pass_over(tab, 1)
+  dip(tab)
+  answer(tab, flawless + ["Slow and creamy"])
+  expect verdict(tab) == ["Nothing wrong", "No need"]
+  expect tab.is_visible("Passed") and tab.is_visible("Use it now.")
+  dip(tab)
+  answer(tab, flawless)
+  expect tab.is_visible("Passed")
+}
+
+test "a doubt adds the melt, and no other check" {
+  tab = open_in_doubt()
+  answer(tab, ["On a cool bench", "Very late", "Pale streaks"])
+  expect tab.texts(css(".standing")) == ["Overheating"] and asked(tab).first() == how_does_it_melt
+  expect tab.texts(css(".closed .numeral")) == ["3", "4", "6", "7", "8"]
+  expect tab.texts(css(".closed em")).all(reason => reason.starts_with("Not needed"))
+}
+
+test "a bowl in doubt is tasted even once no cause fits, but a new bowl isn't in doubt" {
+  tab = open_in_doubt()
+  answer(tab, ["On a cool bench", "Late", "Thick and ridged"])
+  expect tab.count(css(".from-memory")) == 0
+  answer(tab, ["Even shine"])
+  expect tab.count(css(".standing")) == 0 and asked(tab).first() == how_does_it_melt
+  expect tab.texts(css(".from-memory .numeral")) == ["1", "2", "3", "4"]
+  answer(tab, ["Burnt"])
+  dip(tab, after: "This is a new bowl")
+  expect tab.texts(css(".serial")) == ["No. 0003"] and record(tab).is_empty()
+  answer(tab, flawless)
+  expect tab.is_visible("Passed")
+}
+
+test "a melt that only the doubt called for spoils the strip, even if she goes back" {
+  tab = open_in_doubt()
+  answer(tab, ["On a cool bench", "Very late", "Pale streaks"])
+  if each(true, false) { tab.reload() }
+  change_to(tab, "Late")
+  expect asked(tab).first() == "How did the coat lie?"
 }

@@ -22,6 +22,8 @@ pub fn Answer.label(self) -> Str {
 
 pub fn Answer.citation(self) -> Text { "No. {@check().number()}: {@label()}" }
 
+pub fn Answer.is_bad_taste(self) -> Bool { self is :saw(:oily | :gritty | :burnt) }
+
 // If she doesn't know where the strip set, it may have been in the fridge.
 pub fn may_be_chilled(answers: [Answer]) -> Bool {
   claim result == any answer in answers { answer is :saw(:fridge) | :cant_tell(:place) }
@@ -145,7 +147,7 @@ spec fn is_due(check: Check, answers: [Answer]) -> Bool {
   is_needed(check, answers) and every answer in answers { answer.check().number() < check.number() }
 }
 
-// The check to make next, or none if the slip is finished.
+// The check that these answers call for next, if any.
 pub fn next_check(answers: [Answer]) -> Check? {
   claim (result is none) == every check: Check { not is_due(check, answers) }
   claim if result is some(asked) {

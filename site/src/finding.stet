@@ -83,7 +83,7 @@ spec fn fits_last(cause: Cause, answers: [Answer]) -> Bool {
 }
 
 fn tasted_wrong(answers: [Answer]) -> Bool {
-  answers.any(answer => answer is :saw(:oily | :gritty | :burnt))
+  answers.any(answer => answer.is_bad_taste())
 }
 
 fn outlook_for(causes: [Cause]) -> Outlook {

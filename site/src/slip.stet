@@ -1,6 +1,6 @@
 // One inspection of one strip.
 import json { Json }
-import ./bowl { Strip }
+import ./bowl { Doubt, Strip, doubt_in }
 import ./checks { Check, Wear }
 import ./evidence { Answer, is_needed, next_check }
 
@@ -38,12 +38,29 @@ pub fn Slip.used_up(take self) -> Slip {
   Slip { ..self, wear_at_last_tick: :tasted }
 }
 
+pub fn Slip.doubt(self) -> Doubt? { doubt_in(@record) }
+
+// Whether the slip has to end with the melt, whatever its answers are.
+fn Slip.must_taste(self) -> Bool { @doubt() is not none }
+
+// The check to make next, or none if the slip is finished.
+pub fn Slip.asking(self) -> Check? {
+  spec owes_melt = @must_taste() and every answer in @answers { answer.check() != :melt }
+  claim if owes_melt and next_check(@answers) is none {
+    result == :melt
+  } else {
+    result == next_check(@answers)
+  }
+
+  if next_check(@answers) is some(check) { return check }
+  if @must_taste() and @answers.all(answer => answer.check() != :melt) { :melt } else { none }
+}
+
 // Whether a check is on show, because it has been answered or is being asked.
 pub fn Slip.is_open(self, check: Check) -> Bool {
-  claim result
-    == (next_check(@answers) == check or any answer in @answers { answer.check() == check })
+  claim result == (@asking() == check or any answer in @answers { answer.check() == check })
 
-  next_check(@answers) == check or @answers.any(answer => answer.check() == check)
+  @asking() == check or @answers.any(answer => answer.check() == check)
 }
 
 // The worst that the slip has ever asked for, whether or not that check was then answered. A slip
@@ -53,7 +70,7 @@ pub fn Slip.wear(self) -> Wear {
     if @is_open(check) { check.leaves.rank <= result.rank }
   }
 
-  wear_after_asking(next_check(@answers), @wear_at_last_tick)
+  wear_after_asking(@asking(), @wear_at_last_tick)
 }
 
 fn wear_after_asking(check: Check?, so_far: Wear) -> Wear {
@@ -76,18 +93,19 @@ pub fn Slip.tick(edit self, answer: Answer) {
   claim @wear().rank >= old @wear().rank
 
   // Only the check that's asked next can add to the wear.
-  claim @wear() == old @wear() or (next_check(@answers) is some(asked) and @wear() == asked.leaves)
+  claim @wear() == old @wear() or (@asking() is some(asked) and @wear() == asked.leaves)
 
   check = answer.check()
   if not @is_open(check) or @answers.has(answer) { return }
 
-  answers = @answers_before(check) + [answer]
   self = Slip {
     ..self,
-    answers,
-    wear_at_last_tick: wear_after_asking(next_check(answers), @wear()),
+    answers: @answers_before(check) + [answer],
+    wear_at_last_tick: @wear(),
     remembered: @remembered.filter(other => other.check() != check) + [answer],
   }
+
+  @wear_at_last_tick = @wear()
 }
 
 pub fn Slip.answers_before(self, check: Check) -> List<Answer> {
@@ -131,15 +149,15 @@ fn after_ticks(take slip: Slip, ticks: [Answer]) -> Slip {
 // A slip that asked everything from memory would keep that rule too. So a blank slip can be
 // inspected, and a check that's made on the strip is followed by another that is.
 pub proof fn first_time_through_is_on_the_strip(slip: Slip, answer: Answer, later: Slip) {
-  require slip.can_inspect(answer.check()) and next_check(slip.answers) == answer.check()
+  require slip.can_inspect(answer.check()) and slip.asking() == answer.check()
   require after_tick(slip, answer) returns _ and later == after_tick(slip, answer)
-  claim every check: Check { Slip().can_inspect(check) }
-  claim if next_check(later.answers) is some(asked) { later.can_inspect(asked) }
+  claim every check: Check { Slip(record: slip.record).can_inspect(check) }
+  claim if later.asking() is some(asked) { later.can_inspect(asked) }
 }
 
 // The slip has gone past this check, though the answers before it called for it.
 spec fn is_missed(slip: Slip, check: Check) -> Bool {
-  is_ahead = next_check(slip.answers) is some(asked) and asked.number() < check.number()
+  is_ahead = slip.asking() is some(asked) and asked.number() < check.number()
   is_needed(check, slip.answers_before(check)) and not slip.is_open(check) and not is_ahead
 }
 
@@ -147,7 +165,7 @@ spec fn is_missed(slip: Slip, check: Check) -> Bool {
 // ends once every check that it needed has an answer.
 pub proof fn no_needed_check_is_missed(slip: Slip, answer: Answer, later: Slip, check: Check) {
   require after_tick(slip, answer) returns _ and later == after_tick(slip, answer)
-  claim not is_missed(Slip(), check)
+  claim not is_missed(Slip(record: slip.record), check)
   claim if not is_missed(slip, check) { not is_missed(later, check) }
 
   // Up to the tick, a check has the same answers before it as it had. After a change, each later
