@@ -23,6 +23,7 @@ pub live strip_number = @saved.value.strip_number
 pub live dipped_at = @saved.value.dipped_at
 pub live was_slip_lost = @saved.value.was_slip_lost
 pub live asking = @slip.asking()
+pub live doubt = @slip.doubt()
 pub live causes = standing(@slip.answers)
 
 pub fn tick(answer: Answer) { save(:tick(answer)) }

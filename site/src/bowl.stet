@@ -24,22 +24,22 @@ pub data Verdict { causes: List<Cause>, outlook: Outlook, has_passed: Bool }
 pub data Strip { number: Int, verdict: Verdict?, melt: Answer?, done_next: Treatment }
 
 pub fn verdict_of(slip: Slip) -> Verdict? {
-  spec found = conclude(slip.answers)
+  spec found = conclude(slip.answers, slip.doubt())
   claim (result is none) == (slip.asking() is not none)
   claim if result is some(said) {
     said.causes == found.causes and said.outlook == found.outlook
   }
 
   claim if result is some(said) {
-    said.has_passed == (caption(:in_temper, slip.answers) == "Passed")
+    said.has_passed == (caption(:in_temper, slip.answers, slip.doubt()) == "Passed")
   }
 
   if slip.asking() is not none { return none }
-  concluded = conclude(slip.answers)
+  concluded = conclude(slip.answers, slip.doubt())
   Verdict {
     causes: concluded.causes,
     outlook: concluded.outlook,
-    has_passed: is_ready_to_use(slip.answers),
+    has_passed: is_ready_to_use(slip.answers, slip.doubt()),
   }
 }
 
@@ -115,7 +115,7 @@ pub fn try_next(found: Finding, record: [Strip]) -> Advice? {
 }
 
 // An earlier strip tasted wrong, and she hasn't been able to judge a melt since.
-pub data Doubt { strip_number: Int, taste: Answer }
+pub data Doubt { strip_number: Int, taste: Answer } where taste.is_bad_taste()
 
 spec fn is_latest_judged(record: [Strip], at: Int) -> Bool {
   record[at].melt is some(:saw(_))

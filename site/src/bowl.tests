@@ -1,6 +1,7 @@
 import test_tabs { BrowserTab, css, open_tab }
 import ./helpers {
-  acrid, answer, asked, change_to, dip, flawless, pass_over, record, streaky, ticked, verdict,
+  acrid, answer, asked, change_to, dip, flawless, pass_over, pass_over_all, record, streaky, ticked,
+  verdict,
 }
 
 with test_tabs
@@ -111,15 +112,25 @@ fn open_in_doubt(after: Str = "Nothing") -> BrowserTab {
   tab
 }
 
+fn earlier_taste(tab: BrowserTab) -> List<Text> { tab.texts(css(".earlier-taste")) }
+
+fn warning(strip: Int) -> Text {
+  "Strip {strip} tasted wrong. Don't use this bowl until a strip melts cleanly."
+}
+
 test "a bowl that tasted wrong is tasted on every strip, until one melts cleanly" {
   tab = open_in_doubt(after: "Tempered it again")
   answer(tab, flawless)
   expect tab.texts(css(".standing")) == ["Nothing wrong"] and asked(tab).first() == how_does_it_melt
   pass_over(tab, 1)
+  expect tab.is_visible("No fault seen") and verdict(tab) == ["Nothing wrong", "Not certain"]
+  expect earlier_taste(tab) == [warning(1)]
   dip(tab)
   answer(tab, flawless + ["Slow and creamy"])
   expect verdict(tab) == ["Nothing wrong", "No need"]
-  expect tab.is_visible("Passed") and tab.is_visible("Use it now.")
+  expect tab.is_visible("Passed")
+    and tab.is_visible("Use it now.")
+    and earlier_taste(tab).is_empty()
   dip(tab)
   answer(tab, flawless)
   expect tab.is_visible("Passed")
@@ -141,6 +152,7 @@ test "a bowl in doubt is tasted even once no cause fits, but a new bowl isn't in
   expect tab.count(css(".standing")) == 0 and asked(tab).first() == how_does_it_melt
   expect tab.texts(css(".from-memory .numeral")) == ["1", "2", "3", "4"]
   answer(tab, ["Burnt"])
+  expect tab.texts(css(".stamp strong, #finding h4")) == ["No", "Scorching"]
   dip(tab, after: "This is a new bowl")
   expect tab.texts(css(".serial")) == ["No. 0003"] and record(tab).is_empty()
   answer(tab, flawless)
@@ -153,4 +165,53 @@ test "a melt that only the doubt called for spoils the strip, even if she goes b
   if each(true, false) { tab.reload() }
   change_to(tab, "Late")
   expect asked(tab).first() == "How did the coat lie?"
+}
+
+test "the same bad taste confirms the fault, and any other melt is judged by itself" {
+  tab = open_in_doubt()
+  answer(tab, ["On a cool bench", "Very late", "Pale streaks", "Burnt"])
+  expect tab.texts(css("#finding hgroup > *, .stamp strong, #finding h4, .against")) == [
+    "No one cause fits every answer",
+    "There may be two faults at once, or a wrong tick above. The taste counts most.",
+    "Strip 1 tasted the same.",
+    "No",
+    "Scorching",
+    "Doesn't fit No. 2: Very late",
+    "Doesn't fit No. 5: Pale streaks",
+  ]
+  expect not tab.screen().contains("taste a fresh strip")
+  change_to(tab, "Gritty")
+  expect tab.texts(css(".stamp strong, #finding h4")) == ["Not certain", "Moisture in the bowl"]
+  expect tab.screen().contains("taste a fresh strip") and earlier_taste(tab).is_empty()
+  change_to(tab, "Gone at once")
+  expect verdict(tab) == ["Overheating", "Yes"] and earlier_taste(tab).is_empty()
+}
+
+test "another bad taste becomes the one to confirm, and the latest strip to have it is named" {
+  tab = open_in_doubt()
+  answer(tab, acrid[..6] + ["Oily or waxy"])
+  dip(tab)
+  answer(tab, acrid)
+  expect verdict(tab).last() == "Not certain" and earlier_taste(tab).is_empty()
+  change_to(tab, "Oily or waxy")
+  expect verdict(tab) == ["Stray fat or oil", "No"]
+  expect earlier_taste(tab) == ["Strip 2 tasted the same."]
+  dip(tab)
+  answer(tab, streaky[..8] + ["Can't tell"])
+  dip(tab, after: seed)
+  answer(tab, streaky[..8] + ["Can't tell"])
+  expect earlier_taste(tab) == [warning(3)]
+  expect advice(tab) == [easiest_first, stirring, seed, "Tried after strip 4"]
+}
+
+test "while the doubt stays, no cause vouches for the chocolate" {
+  tab = open_in_doubt()
+  answer(tab, each(flawless[..], streaky[..8], streaky[..0]))
+  pass_over_all(tab)
+  expect verdict(tab).last() == "Not certain" and earlier_taste(tab) == [warning(1)]
+  for words in ["Passed", "Use it now", "is in temper", "unharmed", "can be tempered", " fine."] {
+    expect not tab.has_text(css("#finding"), words)
+  }
+
+  expect not tab.is_visible(css(".curve"))
 }

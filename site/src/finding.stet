@@ -1,4 +1,5 @@
 // What a finished slip concludes.
+import ./bowl { Doubt }
 import ./causes { Cause }
 import ./checks { Check }
 import ./evidence { Answer, may_be_chilled, reason_to_skip, ruled_out_by, standing }
@@ -8,10 +9,10 @@ import ./slip { Slip }
 
 // Whether the chocolate can be tempered again.
 pub table Outlook | stamp: Str {
-  no_need | "No need"
-  yes | "Yes"
-  no | "No"
-  uncertain | "Not certain"
+  no_need         | "No need"
+  yes             | "Yes"
+  no              | "No"
+  uncertain       | "Not certain"
 }
 
 pub data Finding {
@@ -24,7 +25,46 @@ pub data Finding {
   needs_tasting: Bool = false,
 }
 
-pub fn conclude(answers: [Answer]) -> Finding {
+// An earlier strip's bad taste can change how sure the finding is, but never which causes it names.
+pub fn conclude(answers: [Answer], doubt: Doubt?) -> Finding {
+  spec alone = conclude_alone(answers)
+  spec tastes_the_same = doubt is some(earlier) and answers.has(earlier.taste)
+  spec is_judged = any answer in answers {
+    answer is :saw(:creamy | :instant | :oily | :gritty | :burnt)
+  }
+
+  claim result.causes == alone.causes and result.is_exact == alone.is_exact
+  claim result.needs_tasting == (alone.needs_tasting and not tastes_the_same)
+  claim result.outlook
+    == if tastes_the_same {
+      :no
+    } else if doubt is none or is_judged {
+      alone.outlook
+    } else {
+      :uncertain
+    }
+
+  found = conclude_alone(answers)
+  if confirms(answers, doubt) {
+    Finding { ..found, outlook: :no, needs_tasting: false }
+  } else if leaves_in_doubt(answers, doubt) {
+    Finding { ..found, outlook: :uncertain }
+  } else {
+    found
+  }
+}
+
+pub fn confirms(answers: [Answer], doubt: Doubt?) -> Bool {
+  doubt is some(earlier) and answers.has(earlier.taste)
+}
+
+// An earlier strip tasted wrong, and she hasn't been able to judge this one's melt.
+pub fn leaves_in_doubt(answers: [Answer], doubt: Doubt?) -> Bool {
+  doubt is not none and not answers.any(answer => answer is :saw(sign) and sign.check == :melt)
+}
+
+// What this strip shows by itself.
+fn conclude_alone(answers: [Answer]) -> Finding {
   spec left = standing(answers)
   spec all_ruinous = not left.is_empty() and every cause in left { not cause.can_retemper }
   spec bad_taste = any answer in answers { answer is :saw(:oily | :gritty | :burnt) }
@@ -82,9 +122,7 @@ spec fn fits_last(cause: Cause, answers: [Answer]) -> Bool {
   answers.last() is some(last) and not last.rules_out(cause, answers)
 }
 
-fn tasted_wrong(answers: [Answer]) -> Bool {
-  answers.any(answer => answer.is_bad_taste())
-}
+pub fn tasted_wrong(answers: [Answer]) -> Bool { answers.any(answer => answer.is_bad_taste()) }
 
 fn outlook_for(causes: [Cause]) -> Outlook {
   if causes == [Cause.in_temper] { return :no_need }
@@ -182,27 +220,28 @@ spec fn would_narrow(check: Check, causes: [Cause]) -> Bool {
 }
 
 // However many answers point elsewhere, the finding has a cause that explains the last one.
-pub proof fn last_answer_is_never_ignored(answers: [Answer]) {
+pub proof fn last_answer_is_never_ignored(answers: [Answer], doubt: Doubt?) {
   require not answers.is_empty()
-  claim any cause in conclude(answers).causes { fits_last(cause, answers) }
+  claim any cause in conclude(answers, doubt).causes { fits_last(cause, answers) }
 }
 
 // A check is only said to be no help if it couldn't part any two of the causes that the answers so
 // far would name, even those that only come nearest.
 pub proof fn no_help_is_never_said_falsely(
   answers: [Answer],
+  doubt: Doubt?,
   sign: Sign,
   one: Cause,
   other: Cause,
 ) {
   require reason_to_skip(sign.check, answers) == :no_difference
-  require conclude(answers).causes.has(one) and conclude(answers).causes.has(other)
+  require conclude(answers, doubt).causes.has(one) and conclude(answers, doubt).causes.has(other)
   claim Answer.saw(sign).rules_out(one, answers) == Answer.saw(sign).rules_out(other, answers)
 }
 
 // Only her own tongue can condemn a bowl. A melt that she couldn't judge counts for nothing.
-pub proof fn written_off_only_by_a_bad_taste(answers: [Answer]) {
-  require conclude(answers).outlook == :no
+pub proof fn written_off_only_by_a_bad_taste(answers: [Answer], doubt: Doubt?) {
+  require conclude(answers, doubt).outlook == :no
   claim any answer in answers { answer is :saw(:oily | :gritty | :burnt) }
 }
 
@@ -219,7 +258,7 @@ pub spec fn is_tasted(cause: Cause, answers: [Answer]) -> Bool {
 pub proof fn bad_taste_is_never_outvoted(slip: Slip, cause: Cause) {
   require is_tasted(cause, slip.answers)
 
-  spec found = conclude(slip.answers)
+  spec found = conclude(slip.answers, slip.doubt())
   claim every named: Cause { found.causes.has(named) == (named == cause) }
   claim every named in found.causes { not named.can_retemper }
   claim found.outlook is :no | :uncertain
@@ -230,12 +269,12 @@ pub proof fn bad_taste_is_never_outvoted(slip: Slip, cause: Cause) {
 
 // Cold makes any chocolate firm. So if the strip may have been chilled, its firmness is never held
 // against a cause that leaves chocolate soft, and it takes some other answer to rule one out.
-pub proof fn cold_never_clears_soft_chocolate(answers: [Answer], cause: Cause) {
+pub proof fn cold_never_clears_soft_chocolate(answers: [Answer], doubt: Doubt?, cause: Cause) {
   require may_be_chilled(answers) and cause is :under_seeded | :overheated | :stray_fat
   claim every answer in against(cause, answers) {
     answer is not :saw(:hard | :smooth | :sharp_snap)
   }
 
   claim if ruled_out_by(answers, cause) is some(answer) { against(cause, answers).has(answer) }
-  claim if against(cause, answers).is_empty() { conclude(answers).causes.has(cause) }
+  claim if against(cause, answers).is_empty() { conclude(answers, doubt).causes.has(cause) }
 }

@@ -5,7 +5,7 @@ test "a burnt taste is named alone, even when every other answer points elsewher
   answers: List<Answer> = [
     :saw(:cool_bench), :saw(:very_late), :saw(:soft), :saw(:greasy), :saw(:burnt),
   ]
-  expect conclude(answers)
+  expect conclude(answers, none)
     == Finding { causes: [:scorched], is_exact: false, outlook: :uncertain, needs_tasting: true }
 }
 
@@ -13,7 +13,7 @@ test "when no cause fits a chilled strip, its firmness keeps none from coming ne
   answers: List<Answer> = [
     :saw(:fridge), :saw(:level), :saw(:dull), :saw(:streaks), :saw(:hard), :saw(:rough),
   ]
-  expect conclude(answers).causes == [:condensation, :over_seeded, :under_seeded, :overheated]
+  expect conclude(answers, none).causes == [:condensation, :over_seeded, :under_seeded, :overheated]
   expect against(:overheated, answers) == [:saw(:rough)]
 }
 
@@ -21,7 +21,7 @@ test "the causes that best explain the last answer allow for the cold too" {
   answers: List<Answer> = [
     :saw(:fridge), :saw(:thick), :saw(:specks), :saw(:soft), :saw(:rough), :saw(:sharp_snap),
   ]
-  expect conclude(answers).causes.has(each(:under_seeded, :overheated, :stray_fat))
+  expect conclude(answers, none).causes.has(each(:under_seeded, :overheated, :stray_fat))
 }
 
 test "a check that the cold would have blunted is still worth a try on a fresh strip" {
@@ -47,5 +47,5 @@ test "however she answers, the slip ends by naming a cause" (picks: [u8; 9]) {
   }
 
   expect next_check(answers) is none
-  expect not conclude(answers).causes.is_empty()
+  expect not conclude(answers, none).causes.is_empty()
 }

@@ -1,35 +1,43 @@
 // What each cause means, and what to do about it. The strip may be in pieces by now, so a remedy
 // only ever asks for a fresh one.
+import ./bowl { Doubt }
 import ./causes { Cause }
 import ./chocolate { Chocolate }
 import ./evidence { Answer, may_be_chilled, standing }
-import ./finding { conclude, is_tasted }
+import ./finding { conclude, is_tasted, leaves_in_doubt }
 
 const use_it_now = "Use it now."
 
 const taste_first =
   "Keep the bowl, and taste a fresh strip. Go on only if that confirms this fault."
 
-// A strip that wasn't chilled has ruled out every fault.
-pub fn is_ready_to_use(answers: [Answer]) -> Bool {
-  standing(answers) == [Cause.in_temper] and not may_be_chilled(answers)
+// A strip that wasn't chilled has ruled out every fault, and settled any doubt.
+pub fn is_ready_to_use(answers: [Answer], doubt: Doubt?) -> Bool {
+  standing(answers) == [Cause.in_temper]
+    and not may_be_chilled(answers)
+    and not leaves_in_doubt(answers, doubt)
 }
 
 // What's printed above a cause that stands alone.
-pub fn caption(cause: Cause, answers: [Answer]) -> Str {
+pub fn caption(cause: Cause, answers: [Answer], doubt: Doubt?) -> Str {
   if cause != :in_temper { return "Likely fault" }
-  if is_ready_to_use(answers) { "Passed" } else { "No fault seen" }
+  if is_ready_to_use(answers, doubt) { "Passed" } else { "No fault seen" }
 }
 
-pub fn explanation(cause: Cause, answers: [Answer]) -> Str {
+// While the bowl is in doubt, no cause says that it may be fine.
+pub fn explanation(cause: Cause, answers: [Answer], doubt: Doubt?) -> Str {
   claim result.contains("The chocolate is in temper")
-    == (cause == :in_temper and is_ready_to_use(answers))
+    == (cause == :in_temper and is_ready_to_use(answers, doubt))
 
   prove every other: Cause {
     meaning(other).contains("The chocolate is in temper") == (other == :in_temper)
   }
 
-  if cause != :in_temper or is_ready_to_use(answers) {
+  if leaves_in_doubt(answers, doubt) and cause == :warm_room {
+    "The strip cooled too slowly to set well."
+  } else if leaves_in_doubt(answers, doubt) and cause == :condensation {
+    "Damp settled on the strip and drew sugar to its surface."
+  } else if cause != :in_temper or is_ready_to_use(answers, doubt) {
     meaning(cause)
   } else if standing(answers).has(cause) {
     "This strip showed no fault, but that doesn't prove the bowl."
@@ -52,36 +60,45 @@ table meaning(cause: Cause) -> Str {
 }
 
 // What to do with the bowl, which depends on how sure the answers make this cause.
-pub fn steps(cause: Cause, chocolate: Chocolate, answers: [Answer]) -> List<Text> {
-  // She's told to use the bowl just when a strip that wasn't chilled has ruled out every fault.
+pub fn steps(cause: Cause, chocolate: Chocolate, answers: [Answer], doubt: Doubt?) -> List<Text> {
+  // She's told to use the bowl just when a strip that wasn't chilled has ruled out every fault, and
+  // has melted cleanly if the bowl was in doubt.
   spec has_passed = not may_be_chilled(answers)
+    and (doubt is none or answers.has(:saw(:creamy)))
     and every other: Cause { standing(answers).has(other) == (other == :in_temper) }
   claim result.has(use_it_now) == (cause == :in_temper and has_passed)
 
   // She's never told to give up a bowl for a fault that she hasn't tasted. The remedy begins by
   // sending her to taste, unless the finding says that above all its remedies.
   claim (result.first() == taste_first)
-    == not (cause.can_retemper or is_tasted(cause, answers) or conclude(answers).needs_tasting)
+    == not (cause.can_retemper
+      or is_tasted(cause, answers)
+      or conclude(answers, doubt).needs_tasting)
 
-  remedy = remedy_for(cause, chocolate, is_ready_to_use(answers))
+  remedy = remedy_for(cause, chocolate, is_ready_to_use(answers, doubt))
   fits_the_melt = answers.any(
     answer => answer is :saw(sign) and sign.check == :melt and not answer.rules_out(cause, answers)
   )
-  if cause.can_retemper or fits_the_melt or conclude(answers).needs_tasting { return remedy }
+  if cause.can_retemper or fits_the_melt or conclude(answers, doubt).needs_tasting { return remedy }
 
   caution: List<Text> = [taste_first]
   caution + remedy
 }
 
 // She may read only the top of the finding, so that vouches for the bowl just when the remedy does.
-pub proof fn passed_just_when_ready_to_use(cause: Cause, chocolate: Chocolate, answers: [Answer]) {
-  spec says_use_it = steps(cause, chocolate, answers).has(use_it_now)
-  claim (caption(cause, answers) == "Passed") == says_use_it
-  claim explanation(cause, answers).contains("The chocolate is in temper") == says_use_it
+pub proof fn passed_just_when_ready_to_use(
+  cause: Cause,
+  chocolate: Chocolate,
+  answers: [Answer],
+  doubt: Doubt?,
+) {
+  spec says_use_it = steps(cause, chocolate, answers, doubt).has(use_it_now)
+  claim (caption(cause, answers, doubt) == "Passed") == says_use_it
+  claim explanation(cause, answers, doubt).contains("The chocolate is in temper") == says_use_it
 
   // The cause then stands alone, so its caption is shown.
   claim if says_use_it {
-    conclude(answers).is_exact and conclude(answers).causes == [cause]
+    conclude(answers, doubt).is_exact and conclude(answers, doubt).causes == [cause]
   }
 }
 
@@ -136,7 +153,21 @@ fn remedy_for(cause: Cause, chocolate: Chocolate, is_ready: Bool) -> List<Text> 
   }
 }
 
-pub table prospects(cause: Cause) -> Str {
+pub fn prospects(cause: Cause, answers: [Answer], doubt: Doubt?) -> Str {
+  claim if leaves_in_doubt(answers, doubt) {
+    not result.contains("unharmed") and not result.contains("can be tempered again")
+  } else {
+    result == usual_prospects(cause)
+  }
+
+  if cause.can_retemper and leaves_in_doubt(answers, doubt) {
+    "Not known until a strip melts cleanly."
+  } else {
+    usual_prospects(cause)
+  }
+}
+
+table usual_prospects(cause: Cause) -> Str {
   :in_temper                  => "Whatever is left over can be tempered again another day."
   :warm_room or :condensation => "It can be tempered again, but you may not need to."
   :under_stirred or :over_seeded or :under_seeded or :overheated => "The chocolate is unharmed, and can be tempered again."
@@ -147,7 +178,7 @@ pub table prospects(cause: Cause) -> Str {
 
 test "the words agree with the rule about what can be tempered again" {
   for cause in Cause.all {
-    expect prospects(cause).contains("can be tempered again") == cause.can_retemper
-    expect prospects(cause).contains("won't temper again") != cause.can_retemper
+    expect usual_prospects(cause).contains("can be tempered again") == cause.can_retemper
+    expect usual_prospects(cause).contains("won't temper again") != cause.can_retemper
   }
 }

@@ -61,9 +61,9 @@ article {
 article header { grid-column: 1 / -1 }
 ol { padding-left: 1.2rem }
 li::marker { font: 700 0.95rem var(--font-label) }
-.try-next { font-weight: 700 }
+.try-next, .earlier-taste { font-weight: 700 }
 .against, p.tried { color: var(--red-pen); font: 0.85rem/1.6 var(--font-typed) }
-.lost, .caution { color: var(--red-pen) }
+.lost, .caution, .earlier-taste { color: var(--red-pen) }
 
 footer {
   display: flex;

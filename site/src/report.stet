@@ -5,12 +5,14 @@ import ./bowl { tried_after, try_next }
 import ./causes { Cause }
 import ./curve { Curve }
 import ./evidence { may_be_chilled }
-import ./finding { Finding, against, conclude, worth_another_try }
+import ./finding {
+  Finding, against, conclude, confirms, leaves_in_doubt, tasted_wrong, worth_another_try,
+}
 import ./fresh_strip { FreshStripButton }
 import ./remedies
 
 pub view Report() {
-  live found = conclude(bench.slip.answers)
+  live found = conclude(bench.slip.answers, bench.doubt)
 
   <section id="finding" aria-label="Finding" tabindex="-1">
     <h2 class="caption band">"Finding"</h2>
@@ -46,14 +48,18 @@ view Headline(found: Finding) {
       <h3>"No one cause fits every answer"</h3>
       <p>
         "There may be two faults at once, or a wrong tick above. "
-        if found.needs_tasting { "The taste counts most. " } else { "These come nearest. " }
-        "Test a fresh strip before you give up on the bowl."
+        if tasted_wrong(bench.slip.answers) {
+          "The taste counts most. "
+        } else {
+          "These come nearest. "
+        }
+        if found.outlook != :no { "Test a fresh strip before you give up on the bowl." }
       </p>
     } else if found.causes is [cause] {
-      <p class="caption">{remedies.caption(cause, bench.slip.answers)}</p>
+      <p class="caption">{remedies.caption(cause, bench.slip.answers, bench.doubt)}</p>
       <h3>{cause.title}</h3>
       <TriedMark cause={cause}/>
-      <p>{remedies.explanation(cause, bench.slip.answers)}</p>
+      <p>{remedies.explanation(cause, bench.slip.answers, bench.doubt)}</p>
     } else {
       <h3>"{found.causes.size} causes remain"</h3>
       if advice is none and found.causes.any(cause => cause.can_retemper) {
@@ -63,6 +69,7 @@ view Headline(found: Finding) {
       }
       <Doubts/>
     }
+    <EarlierTaste/>
     match advice {
       some(:remedy(cause)) => <p class="try-next">"Try next: {cause.title}"</p>
       some(:temper_again) => <p class="try-next">"Try next: temper it again from the start."</p>
@@ -74,6 +81,18 @@ view Headline(found: Finding) {
       </p>
     }
   </hgroup>
+}
+
+view EarlierTaste() {
+  number = bench.doubt?.strip_number else return
+
+  if confirms(bench.slip.answers, bench.doubt) {
+    <p class="earlier-taste">"Strip {number} tasted the same."</p>
+  } else if leaves_in_doubt(bench.slip.answers, bench.doubt) {
+    <p class="earlier-taste">
+      "Strip {number} tasted wrong. Don't use this bowl until a strip melts cleanly."
+    </p>
+  }
 }
 
 view TriedMark(cause: Cause) {
@@ -98,7 +117,7 @@ view Remedy(cause: Cause, found: Finding) {
       <header>
         <h4>{cause.title}</h4>
         <TriedMark cause={cause}/>
-        <p>{remedies.explanation(cause, bench.slip.answers)}</p>
+        <p>{remedies.explanation(cause, bench.slip.answers, bench.doubt)}</p>
         for answer in against(cause, bench.slip.answers) key answer.check() {
           <p class="against">"Doesn't fit {answer.citation()}"</p>
         }
@@ -106,9 +125,13 @@ view Remedy(cause: Cause, found: Finding) {
     }
     <p class="caption">"The bowl, now"</p>
     <ol>
-      for step in remedies.steps(cause, bench.chocolate, bench.slip.answers) { <li>{step}</li> }
+      for step in remedies.steps(cause, bench.chocolate, bench.slip.answers, bench.doubt) {
+        <li>{step}</li>
+      }
     </ol>
     <p class="caption">"Afterwards"</p>
-    <p class="prospects" class.lost={not cause.can_retemper}>{remedies.prospects(cause)}</p>
+    <p class="prospects" class.lost={not cause.can_retemper}>
+      {remedies.prospects(cause, bench.slip.answers, bench.doubt)}
+    </p>
   </article>
 }
