@@ -119,7 +119,17 @@ spec fn best_explains_last(cause: Cause, answers: [Answer]) -> Bool {
 }
 
 spec fn fits_last(cause: Cause, answers: [Answer]) -> Bool {
-  answers.last() is some(last) and not last.rules_out(cause, answers)
+  deciding_answer(answers) is some(last) and not last.rules_out(cause, answers)
+}
+
+// The last answer, passing over a final "Can't tell" at the melt. That can be asked after the last
+// cause has been ruled out, and mustn't take the place of the answer that did it.
+fn deciding_answer(answers: [Answer]) -> Answer? {
+  if answers.size > 1 and answers.last() == :cant_tell(:melt) {
+    answers[answers.size - 2]
+  } else {
+    answers.last()
+  }
 }
 
 pub fn tasted_wrong(answers: [Answer]) -> Bool { answers.any(answer => answer.is_bad_taste()) }
@@ -156,7 +166,7 @@ fn explaining_last(answers: [Answer]) -> List<Cause> {
   claim is_easiest_first(result) and result.is_empty() == answers.is_empty()
   claim every cause: Cause { result.has(cause) == fits_last(cause, answers) }
 
-  last = answers.last() else return []
+  last = deciding_answer(answers) else return []
   proof some_cause_explains(last, answers)
   Cause.all.filter(cause => not last.rules_out(cause, answers))
 }

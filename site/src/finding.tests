@@ -1,3 +1,4 @@
+import ./bowl { Strip }
 import ./evidence { next_check }
 import ./signs { signs_of }
 
@@ -48,4 +49,39 @@ test "however she answers, the slip ends by naming a cause" (picks: [u8; 9]) {
 
   expect next_check(answers) is none
   expect not conclude(answers, none).causes.is_empty()
+}
+
+const burnt_before = Strip {
+  number: 1,
+  verdict: none,
+  melt: Answer.saw(:burnt),
+  done_next: :nothing,
+}
+
+test "a melt that she can't judge doesn't outvote the answer that ruled out the last cause" {
+  seen: List<Answer> = [
+    :saw(:warm_spot), :saw(:level), :saw(:glossy), :saw(:unmarked), :saw(:hard), :saw(:smooth),
+    :saw(:crumbles),
+  ]
+  found = conclude(seen + [Answer.cant_tell(:melt)], Slip(record: [burnt_before]).doubt())
+  expect found.causes == [:in_temper, :under_seeded, :overheated, :stray_fat, :scorched]
+}
+
+test "with no melt to go by, a bowl in doubt gets the same checks and causes as any other" (
+  picks: [u8; 8],
+) {
+  var plain = Slip(), doubted = Slip(record: [burnt_before])
+  for pick in picks {
+    check = plain.asking() else break
+    if check == :melt { break }
+    expect doubted.asking() == check
+    choices = signs_of(check).map(sign => Answer.saw(sign)) + [Answer.cant_tell(check)]
+    plain.tick(choices[Int(pick) % choices.size])
+    doubted.tick(choices[Int(pick) % choices.size])
+  }
+
+  expect doubted.asking() == :melt
+  plain.tick(:cant_tell(:melt))
+  doubted.tick(:cant_tell(:melt))
+  expect conclude(doubted.answers, doubted.doubt()).causes == conclude(plain.answers, none).causes
 }
