@@ -215,3 +215,73 @@ test "while the doubt stays, no cause vouches for the chocolate" {
 
   expect not tab.is_visible(css(".curve"))
 }
+
+// A burnt strip whose taste has been cleared by a change to its marks.
+fn open_with_cleared_taste() -> BrowserTab {
+  tab = open_tab("/")
+  answer(tab, acrid)
+  change_to(tab, "Pale streaks")
+  tab
+}
+
+test "a cleared bad taste is asked for again, and doesn't confirm itself" {
+  tab = open_with_cleared_taste()
+  if each(true, false) { tab.reload() }
+  expect ticked(tab) == ["On a cool bench", "Very late", "Pale streaks"]
+  expect tab.texts(css(".standing")) == ["Overheating"] and asked(tab).first() == how_does_it_melt
+  expect tab.texts(css("button:has(.reminder) b")) == ["Burnt"]
+  answer(tab, ["Burnt"])
+  expect tab.texts(css(".stamp strong, #finding h4")) == ["Not certain", "Scorching"]
+  expect earlier_taste(tab).is_empty()
+}
+
+test "a cleared bad taste goes into the record" {
+  tab = open_with_cleared_taste()
+  dip(tab)
+  expect record(tab) == ["Strip 1 | Not finished | — | Burnt | Nothing"]
+  answer(tab, flawless)
+  expect asked(tab).first() == how_does_it_melt
+}
+
+test "a new answer takes the cleared taste's place in the record" {
+  tab = open_with_cleared_taste()
+  melt = each("Gone at once", "Can't tell")
+  answer(tab, [melt])
+  dip(tab)
+  expect record(tab) == ["Strip 1 | Overheating | Yes | {melt} | Nothing"]
+}
+
+test "a slip that has cleared a bad taste ends with the melt after every later change" {
+  tab = open_with_cleared_taste()
+  pass_over(tab, 1)
+  change_to(tab, "Pale blotches")
+  change_to(tab, "Pale streaks")
+  expect asked(tab).first() == how_does_it_melt
+}
+
+test "a bad taste that she corrected wasn't cleared" {
+  tab = open_tab("/")
+  answer(tab, acrid)
+  change_to(tab, "Gone at once")
+  change_to(tab, "Pale streaks")
+  expect verdict(tab) == ["Overheating", "Yes"]
+}
+
+test "a clean melt that's been cleared doesn't end a doubt" {
+  tab = open_in_doubt()
+  answer(tab, flawless + ["Slow and creamy"])
+  change_to(tab, "Late")
+  dip(tab)
+  answer(tab, flawless + ["Can't tell"])
+  expect earlier_taste(tab) == [warning(1)]
+}
+
+// The page saved this as finished, before it asked for a cleared taste again.
+const saved_with_cleared_taste = `{"chocolate":"dark","slip":{"answers":[{"saw":"cool_bench"},{"saw":"very_late"},{"saw":"streaks"}],"wear":"tasted","remembered":[{"saw":"cool_bench"},{"saw":"very_late"},{"saw":"soft"},{"saw":"greasy"},{"saw":"bends"},{"saw":"burnt"},{"saw":"streaks"}]},"strip_number":1,"was_slip_lost":false}`
+
+test "a bad taste that an older page cleared is asked for again" {
+  tab = open_tab("/")
+  tab.store(:local, "test-strip-key", saved_with_cleared_taste)
+  tab.reload()
+  expect ticked(tab).size == 3 and asked(tab).first() == how_does_it_melt
+}

@@ -11,6 +11,8 @@ pub type Slip {
   wear_at_last_tick: Wear,
   // For each check, the last answer that it had, even if that has since been cleared.
   remembered: List<Answer>,
+  // A change of answer had cleared a bad taste, even if she has since answered the melt again.
+  had_cleared_bad_taste: Bool = false,
   // The earlier strips from this bowl, oldest first.
   pub readonly record: List<Strip> = [],
 }
@@ -41,7 +43,11 @@ pub fn Slip.used_up(take self) -> Slip {
 pub fn Slip.doubt(self) -> Doubt? { doubt_in(@record) }
 
 // Whether the slip has to end with the melt, whatever its answers are.
-fn Slip.must_taste(self) -> Bool { @doubt() is not none }
+fn Slip.must_taste(self) -> Bool { @doubt() is not none or @has_cleared_bad_taste() }
+
+fn Slip.has_cleared_bad_taste(self) -> Bool {
+  @had_cleared_bad_taste or (@melt() is some(taste) and not @answers.has(taste))
+}
 
 // The check to make next, or none if the slip is finished.
 pub fn Slip.asking(self) -> Check? {
@@ -103,6 +109,7 @@ pub fn Slip.tick(edit self, answer: Answer) {
     answers: @answers_before(check) + [answer],
     wear_at_last_tick: @wear(),
     remembered: @remembered.filter(other => other.check() != check) + [answer],
+    had_cleared_bad_taste: @has_cleared_bad_taste(),
   }
 
   @wear_at_last_tick = @wear()
@@ -112,13 +119,25 @@ pub fn Slip.answers_before(self, check: Check) -> List<Answer> {
   @answers.filter(answer => answer.check().number() < check.number())
 }
 
-// What was last ticked for a check. It's only a reminder, and rules nothing out.
+// What was last ticked for a check. It rules nothing out.
 pub fn Slip.last_ticked(self, check: Check) -> Answer? {
   @remembered.first_where(answer => answer.check() == check)
 }
 
-// The melt that goes into the record.
-pub fn Slip.melt(self) -> Answer? { @answers.first_where(answer => answer.check() == :melt) }
+// The melt that goes into the record: the one that's ticked, or else a bad taste that was cleared.
+pub fn Slip.melt(self) -> Answer? {
+  claim every answer in @answers {
+    if answer.check() == :melt { result == answer }
+  }
+
+  claim if result is some(melt) {
+    melt.check() == :melt and (@answers.has(melt) or melt is :saw(:oily | :gritty | :burnt))
+  }
+
+  if @answers.first_where(answer => answer.check() == :melt) is some(ticked) { return ticked }
+  cleared = try @last_ticked(:melt)
+  if cleared.is_bad_taste() { cleared } else { none }
+}
 
 // Whether the strip is still fit for a check. If it isn't, the check is asked from memory.
 pub fn Slip.can_inspect(self, check: Check) -> Bool { @wear().rank <= check.leaves.rank }
