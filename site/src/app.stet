@@ -40,6 +40,11 @@ view Page() {
         <strong>"The latest slip couldn't be saved or read."</strong>
         " Your strip may already be rubbed or broken, so answer from memory, or press New strip."
         " Check the kind of chocolate too."
+        if bench.was_record_lost and bench.slip.record.is_empty() {
+          " This bowl's record is gone, along with any bad taste in it."
+        } else {
+          " This bowl's record may be missing its latest strips, and any bad taste in them."
+        }
       </p>
     }
     <div class="sheet">

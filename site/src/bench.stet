@@ -22,6 +22,7 @@ pub live slip = @saved.value.slip
 pub live strip_number = @saved.value.strip_number
 pub live dipped_at = @saved.value.dipped_at
 pub live was_slip_lost = @saved.value.was_slip_lost
+pub live was_record_lost = @saved.value.was_record_lost
 pub live asking = @slip.asking()
 pub live doubt = @slip.doubt()
 pub live causes = standing(@slip.answers)
@@ -33,13 +34,14 @@ pub fn choose(kind: Chocolate) { save(:choose(kind)) }
 pub fn start_fresh_strip(done: Treatment) { save(:fresh_strip(Clock.now(), done)) }
 
 task recall_unsaved_wear {
-  if unsaved_wear.covers(@strip_number) { save(:lose_track) }
+  if unsaved_wear.covers(@strip_number) { save(:lose_track(is_erased: false)) }
 }
 
 // Erasing the slip doesn't mend the strip, and nor does a save by a tab that never heard of its
 // wear.
 fn check_for_loss() {
-  if @saved.found is none or unsaved_wear.covers(@strip_number) { save(:lose_track) }
+  is_erased = @saved.found is none
+  if is_erased or unsaved_wear.covers(@strip_number) { save(:lose_track(is_erased)) }
 }
 
 // Every change goes through here, as the claims in app.stet require.
@@ -47,7 +49,12 @@ fn save(change: Change) {
   @saved.change(bench => bench.apply(change))
   if @saved.has_failed and @slip.wear() != :intact {
     unsaved_wear.mark(@strip_number)
-  } else {
+  } else if not has_unsaved_doubt() {
     unsaved_wear.clear()
   }
+}
+
+// A reload would lose the strip that tasted wrong. So its mark stays, to bring up the notice.
+fn has_unsaved_doubt() -> Bool {
+  @saved.has_failed and @doubt is some(doubt) and unsaved_wear.covers(doubt.strip_number)
 }

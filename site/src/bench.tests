@@ -1,7 +1,10 @@
 import json
 import random
 import test_tabs { BrowserTab, css, open_tab, wait }
-import ./helpers { answer, asked, change_to, pass_over, pass_over_all, pass_over_to, ticked }
+import ./helpers {
+  acrid, answer, asked, change_to, dip, flawless, record, pass_over, pass_over_all, pass_over_to,
+  ticked,
+}
 
 with test_tabs
 
@@ -246,6 +249,55 @@ test "a strip that's broken in one tab stays broken when the other backs out of 
   change_to(second, "Thin and level")
   expect asked(first) == ["How did it take the light?", from_memory]
   expect asked(second) == asked(first)
+}
+
+test "a slip that's unreadable or erased loses its record and its doubt, and says so" {
+  tab = open_tab("/")
+  answer(tab, acrid)
+  dip(tab)
+  tab.store(:local, "test-strip-key", each(some("garbled"), none), is_heard: each(true, false))
+  answer(tab, flawless)
+  tab.reload()
+  expect record(tab).is_empty() and tab.is_visible("Passed")
+  expect tab.has_text(css(".lost-slip"), "This bowl's record is gone")
+}
+
+// The page may only learn of the loss as she dips, which ends the slip's own notice.
+test "a record that has been lost says so until she starts a new bowl" {
+  tab = open_tab("/")
+  answer(tab, acrid)
+  tab.store(:local, "test-strip-key", none, is_heard: false)
+  dip(tab)
+  expect tab.has_text(css("#this-bowl"), "The earlier record is gone")
+  dip(tab, after: "This is a new bowl")
+  dip(tab)
+  expect record(tab).size == 1 and not tab.screen().contains("record is gone")
+}
+
+test "a record that was saved outlasts a refused save, and isn't said to be gone" {
+  tab = open_tab("/")
+  answer(tab, acrid)
+  dip(tab)
+  tab.set_storage_full(true)
+  pass_over_to(tab, :touch)
+  expect tab.address() == "/"
+  pass_over_to(tab, :snap)
+  tab.reload()
+  expect record(tab) == ["Strip 1 | Scorching | Not certain | Burnt | Nothing"]
+  expect tab.is_visible(css(".lost-slip")) and not tab.screen().contains("record is gone")
+}
+
+test "a bad taste that couldn't be saved isn't lost without a notice" {
+  tab = open_tab("/")
+  dip(tab)
+  tab.set_storage_full(true)
+  answer(tab, acrid)
+  dip(tab)
+  dip(tab)
+  expect record(tab).size == 3
+  tab.reload()
+  expect record(tab).size == 1
+  expect tab.has_text(css(".lost-slip"), "may be missing its latest strips, and any bad taste")
 }
 
 type Deed = go_on | tick_box | choose_milk | reload | back_out | dip | garble | erase

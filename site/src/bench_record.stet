@@ -14,6 +14,8 @@ pub data Bench {
   dipped_at: Moment? = none,
   // Some or all of this strip's slip was lost, so nobody knows how worn the strip really is.
   was_slip_lost: Bool = false,
+  // A whole slip was lost, and took this bowl's record with it.
+  was_record_lost: Bool = false,
 }
 
 pub Bench is Json
@@ -30,6 +32,7 @@ pub fn restore(text: Str) -> Bench {
   claim if is_sound { result == json.try_decode<Bench>(text) }
   claim if not is_sound {
     result.was_slip_lost
+      and result.was_record_lost
       and every check: Check { result.slip.can_inspect(check) == (check == :melt) }
   }
 
@@ -37,14 +40,14 @@ pub fn restore(text: Str) -> Bench {
     return bench
   }
 
-  Bench { slip: Slip().used_up(), was_slip_lost: true }
+  Bench { slip: Slip().used_up(), was_slip_lost: true, was_record_lost: true }
 }
 
 pub type Change =
   | tick(Answer)
   | choose(Chocolate)
   | fresh_strip(dipped_at: Moment, done: Treatment)
-  | lose_track
+  | lose_track(is_erased: Bool)
 
 pub fn Bench.apply(edit self, change: Change) {
   claim never panics
@@ -57,12 +60,14 @@ pub fn Bench.apply(edit self, change: Change) {
   }
 
   claim if change is :choose(_) { identical(@slip, old @slip) }
-  claim if change is :lose_track {
+  claim if change is :lose_track(_) {
     @slip.wear() == :tasted and @slip.answers == old @slip.answers
   }
 
   claim @was_slip_lost
-    == (change is :lose_track or (old @was_slip_lost and change is not :fresh_strip(_, _)))
+    == (change is :lose_track(_) or (old @was_slip_lost and change is not :fresh_strip(_, _)))
+  claim @was_record_lost
+    == (change is :lose_track(true) or (old @was_record_lost and change is not :fresh_strip(_, :new_bowl)))
 
   // A fresh strip adds a line to the record, unless it's from a new bowl. Nothing else alters it.
   claim match change {
@@ -96,10 +101,12 @@ pub fn Bench.apply(edit self, change: Change) {
       @strip_number = @strip_number.checked_add(1) else 1
       @dipped_at = dipped_at
       @was_slip_lost = false
+      if done == :new_bowl { @was_record_lost = false }
     }
-    :lose_track => {
+    :lose_track(is_erased) => {
       @slip = @slip.used_up()
       @was_slip_lost = true
+      if is_erased { @was_record_lost = true }
     }
   }
 }

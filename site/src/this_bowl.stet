@@ -37,6 +37,9 @@ pub view ThisBowl() {
 
   <section id="this-bowl">
     <h2 class="caption">"This bowl"</h2>
+    if bench.was_record_lost {
+      <p class="lost-record">"The earlier record is gone, along with any bad taste in it."</p>
+    }
     <div class="record"><data_table.Table table={@table} label="This bowl"/></div>
   </section>
 }
