@@ -67,7 +67,8 @@ pub fn Bench.apply(edit self, change: Change) {
   claim @was_slip_lost
     == (change is :lose_track(_) or (old @was_slip_lost and change is not :fresh_strip(_, _)))
   claim @was_record_lost
-    == (change is :lose_track(true) or (old @was_record_lost and change is not :fresh_strip(_, :new_bowl)))
+    == (change is :lose_track(true)
+      or (old @was_record_lost and change is not :fresh_strip(_, :new_bowl)))
 
   // A fresh strip adds a line to the record, unless it's from a new bowl. Nothing else alters it.
   claim match change {

@@ -1,3 +1,9 @@
+import ./bowl { treatments, tried_after }
+import ./causes { Cause }
+import ./evidence { standing }
+import ./key { can_show }
+import ./signs { Sign, signs_of }
+
 test "whatever the page saves is restored as it was" (changes: List<Change>) {
   var bench = Bench {}
   for change in changes {
@@ -7,4 +13,73 @@ test "whatever the page saves is restored as it was" (changes: List<Change>) {
     // Most generated ticks are for a check that isn't open yet, so move the slip along.
     if bench.slip.asking() is some(check) { bench.apply(:tick(:cant_tell(check))) }
   }
+}
+
+// She ticks what one cause would show, except for the melt, which may be anything. She may then
+// change her first answer, and leave the slip unfinished.
+data Visit { looks_like: Cause, melt: u8, goes_back: Bool, treatment: u8 }
+
+type Visits = List<Visit> where it.size <= 12
+
+// Fills in the slip, and returns the melt if that was asked for.
+fn fill_in(edit bench: Bench, visit: Visit) -> Answer? {
+  while bench.slip.asking() is some(check) {
+    if check == :melt {
+      melts = signs_of(:melt).map(sign => Answer.saw(sign)) + [Answer.cant_tell(:melt)]
+      melt = melts[Int(visit.melt) % melts.size]
+      bench.apply(:tick(melt))
+      return melt
+    }
+
+    signs = signs_of(check).filter(sign => can_show(visit.looks_like, sign, is_chilled: false))
+    bench.apply(:tick(:saw(signs[0])))
+  }
+
+  none
+}
+
+// The model keeps running notes, as she would, and never looks at the record.
+test "over many strips, the bowl agrees with a plain model of it" (visits: Visits) {
+  var bench = Bench {}, tried = Map<Cause, Int>()
+  var bad_taste: (Int, Answer)? = none
+  for at, visit in visits {
+    melt = fill_in(edit bench, visit)
+    said = verdict_of(bench.slip) else panic("the slip is finished")
+    if bad_taste is some((_, taste)) {
+      expect melt is not none
+      if melt == taste { expect said.outlook == :no }
+      if melt == :cant_tell(:melt) { expect said.outlook == :uncertain }
+      if said.has_passed { expect melt == :saw(:creamy) }
+    }
+
+    if visit.goes_back { bench.apply(:tick(:cant_tell(:place))) }
+    if said.has_passed and not visit.goes_back { tried.clear() }
+    match melt {
+      some(:saw(:creamy | :instant)) => if not visit.goes_back { bad_taste = none }
+      some(:saw(taste)) => bad_taste = (at + 1, Answer.saw(taste))
+      else => {}
+    }
+
+    offered = treatments(bench.slip)
+    done = offered[Int(visit.treatment) % offered.size]
+    bench.apply(:fresh_strip(Clock.now(), done))
+    match done {
+      :nothing => {}
+      :remedy(cause) => tried[cause] = at + 1
+      :tempered_again => tried.clear()
+      :new_bowl => {
+        tried.clear()
+        bad_taste = none
+      }
+    }
+
+    expect bench.slip.doubt().map(doubt => (doubt.strip_number, doubt.taste)) == bad_taste
+    for cause in Cause.all {
+      expect tried_after(bench.slip.record, cause) == tried.get(cause)
+    }
+
+    expect standing(bench.slip.answers).size == Cause.all.size
+  }
+
+  expect restore(json.encode(bench)) == bench
 }
