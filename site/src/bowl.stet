@@ -1,8 +1,9 @@
 // The record of a bowl's earlier strips, and what follows from it.
 import ./causes { Cause }
-import ./evidence { Answer }
+import ./chocolate { Chocolate }
+import ./evidence { Answer, standing }
 import ./finding { Finding, Outlook, conclude }
-import ./remedies { caption, is_ready_to_use }
+import ./remedies { caption, is_ready_to_use, steps }
 import ./slip { Slip }
 
 // What she did to the bowl between one strip and the next.
@@ -118,8 +119,10 @@ pub fn try_next(found: Finding, record: [Strip]) -> Advice? {
 pub data Doubt { strip_number: Int, taste: Answer } where taste.is_bad_taste()
 
 spec fn is_latest_judged(record: [Strip], at: Int) -> Bool {
-  record[at].melt is some(:saw(_))
-    and every later in at + 1..record.size { record[later].melt is not some(:saw(_)) }
+  record[at].melt is some(:saw(:creamy | :instant | :oily | :gritty | :burnt))
+    and every later in at + 1..record.size {
+      record[later].melt is not some(:saw(:creamy | :instant | :oily | :gritty | :burnt))
+    }
 }
 
 pub fn doubt_in(record: [Strip]) -> Doubt? {
@@ -139,7 +142,42 @@ pub fn doubt_in(record: [Strip]) -> Doubt? {
     }
   }
 
-  judged = try record.last_where(strip => strip.melt is some(:saw(_)))
+  judged = try record.last_where(was_judged)
   taste = try judged.melt
   if taste.is_bad_taste() { Doubt { strip_number: judged.number, taste } } else { none }
+}
+
+fn was_judged(strip: Strip) -> Bool { strip.melt is some(:saw(sign)) and sign.check == :melt }
+
+// Moulding a batch from a bowl that tasted wrong is the harm that the record is there to prevent.
+pub proof fn never_passed_until_a_clean_melt(
+  slip: Slip,
+  at: Int,
+  cause: Cause,
+  chocolate: Chocolate,
+) {
+  require 0 <= at < slip.record.size
+    and slip.record[at].melt is some(:saw(:oily | :gritty | :burnt))
+  require every later in at + 1..slip.record.size {
+    slip.record[later].melt is not some(:saw(:creamy | :instant))
+  }
+
+  require every answer in slip.answers { answer is not :saw(:creamy | :instant) }
+  claim caption(cause, slip.answers, slip.doubt()) != "Passed"
+  claim not steps(cause, chocolate, slip.answers, slip.doubt()).has("Use it now.")
+  claim conclude(slip.answers, slip.doubt()).outlook is :no | :uncertain
+
+  // The latest melt that she could judge is that one or a later one, so it's bad too.
+  latest = slip.record.find_last_where(was_judged) else at
+  prove at <= latest and is_latest_judged(slip.record, latest)
+  prove slip.doubt() is not none
+}
+
+// The same ticks name the same causes, whatever the bowls have been through.
+pub proof fn earlier_strips_never_change_the_causes(slip: Slip, other: Slip) {
+  require slip.answers == other.answers
+
+  spec named = conclude(slip.answers, slip.doubt()).causes
+  claim named == conclude(other.answers, other.doubt()).causes
+  claim standing(slip.answers).is_empty() or named == standing(slip.answers)
 }

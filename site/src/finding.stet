@@ -119,7 +119,8 @@ spec fn best_explains_last(cause: Cause, answers: [Answer]) -> Bool {
 }
 
 spec fn fits_last(cause: Cause, answers: [Answer]) -> Bool {
-  deciding_answer(answers) is some(last) and not last.rules_out(cause, answers)
+  unjudged = if answers.size > 1 and answers.last() == :cant_tell(:melt) { 1 } else { 0 }
+  answers.get(answers.size - 1 - unjudged) is some(last) and not last.rules_out(cause, answers)
 }
 
 // The last answer, passing over a final "Can't tell" at the melt. That can be asked after the last

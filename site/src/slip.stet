@@ -174,6 +174,30 @@ pub proof fn first_time_through_is_on_the_strip(slip: Slip, answer: Answer, late
   claim if later.asking() is some(asked) { later.can_inspect(asked) }
 }
 
+// However she changes the other answers, a bad taste is still the melt that goes into the record.
+pub proof fn bad_taste_outlasts_other_changes(slip: Slip, answer: Answer, later: Slip) {
+  require after_tick(slip, answer) returns _ and later == after_tick(slip, answer)
+
+  // A tick is remembered, and only another at the same check replaces it.
+  claim if slip.is_open(answer.check()) and not slip.answers.has(answer) {
+    later.last_ticked(answer.check()) == answer
+  }
+
+  claim if answer.check() != :melt { later.last_ticked(:melt) == slip.last_ticked(:melt) }
+
+  spec is_unanswered = every ticked in later.answers { ticked.check() != :melt }
+  claim if is_unanswered and later.last_ticked(:melt) is some(:saw(:oily | :gritty | :burnt)) {
+    later.melt() == later.last_ticked(:melt) and later.has_cleared_bad_taste()
+  }
+
+  claim if slip.has_cleared_bad_taste() { later.has_cleared_bad_taste() }
+}
+
+pub proof fn ends_with_the_melt_after_a_bad_taste(slip: Slip) {
+  require (slip.doubt() is not none or slip.has_cleared_bad_taste()) and slip.asking() is none
+  claim slip.answers.last()?.check() == :melt
+}
+
 // The slip has gone past this check, though the answers before it called for it.
 spec fn is_missed(slip: Slip, check: Check) -> Bool {
   is_ahead = slip.asking() is some(asked) and asked.number() < check.number()
