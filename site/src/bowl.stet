@@ -168,8 +168,6 @@ pub proof fn never_passed_until_a_clean_melt(
   claim conclude(slip.answers, slip.doubt()).outlook is :no | :uncertain
 
   // The latest melt that she could judge is that one or a later one, so it's bad too.
-  latest = slip.record.find_last_where(was_judged) else at
-  prove at <= latest and is_latest_judged(slip.record, latest)
   prove slip.doubt() is not none
 }
 
