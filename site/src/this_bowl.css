@@ -9,5 +9,5 @@ h2.caption {
 .lost-record { padding: 0.6rem var(--gutter) 0; color: var(--red-pen) }
 .record { padding: 0.25rem var(--gutter) 0.75rem }
 .record :global(:is(th, td)) { border-color: var(--rule); background: var(--paper); vertical-align: baseline }
-.record :global(tr) { border-color: var(--rule); break-inside: avoid }
+.record :global(tr) { --row-background: var(--paper); border-color: var(--rule); break-inside: avoid }
 .record :global(tr > :first-child) { white-space: nowrap }
