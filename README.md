@@ -28,6 +28,13 @@ server. These need Node 22.15 or later:
 5. **"Fridge or damp air" is one box,** so a strip from damp air gets the allowance for cold too.
 6. **Too little seed and Overheating may remain together** after a chilled strip.
 
+## Questions for the owner
+
+1. **Should "Can't tell" replace a cleared bad taste?** It does, since it answers the melt again
+   (rule 14). So a strip that once tasted burnt can pass if its other ticks are changed to flawless.
+2. **Should a doubt outlast a reload when the browser refuses to save?** It doesn't, and the slip
+   only warns that a bad taste may be missing (rule 11).
+
 ## The rules, and what's proved
 
 The proofs are about the functions behind the page, and about when the page may change what's saved.
@@ -39,9 +46,10 @@ That the page shows what those functions decide, and in the right words, is only
    memory only" in place of its instruction, whatever is ticked next. The first time through, no
    check is asked from memory. *Tested:* that this holds across reloads, and between two tabs.
    - **Only "I've dipped it" makes the strip whole again.** *Proved:* no tick or choice of chocolate
-     takes wear away, the page starts a fresh strip only after that button's dialog is accepted, and
+     takes wear away, the page starts a fresh strip only with a reply from that button's dialog, and
      it writes to storage only through `bench.save`. That relies on Stet's experimental model of a
-     page. *Tested:* that `save` changes the slip only by applying the change that it's given.
+     page. *Tested:* that only that button gives a reply, and that `save` changes the slip only by
+     applying the change that it's given.
    - **A saved slip that can't be read or believed counts as a used-up strip.** *Proved:* it's
      replaced by one that asks everything but the melt from memory. *Checked on every read:* that
      the answers are in order, and that the saved wear covers them. *Tested:* which texts are
@@ -62,18 +70,18 @@ That the page shows what those functions decide, and in the right words, is only
    changes nothing.
 5. **The stamp agrees with the causes.** *Proved:* it's "No" just when every remaining cause ruins
    the chocolate and the melt was "Oily or waxy", "Gritty" or "Burnt". It's "Yes" or "No need" just
-   when none ruins it. Anything else, or no cause, is "Not certain". Rule 13 has the two exceptions,
-   both for a bowl that's in doubt.
+   when none ruins it. Anything else, or no cause, is "Not certain". There are two exceptions, for a
+   bowl in doubt (rule 13): the same bad taste is always "No", and "Can't tell" is "Not certain".
 6. **A good bowl isn't lightly written off, nor a bad one passed.** If only ruinous causes remain
    and you couldn't judge the melt, the slip names them all, but says to keep the bowl and taste a
    fresh strip before you follow their remedies. *Proved:* the stamp is never "No" unless you tasted
    something wrong. A slip can't end with a ruinous cause standing unless the melt was asked, nor if
    the piece melted cleanly. "Nothing wrong" stands just when no defect is ticked.
    - *Proved:* a remedy says "Use it now." just when "Nothing wrong" stands alone, rule 7 doesn't
-     apply and rule 13 gives no warning.
-     The caption is "Passed", and the explanation says "The chocolate is in temper", just when
-     a remedy says that. *Tested:* otherwise that remedy says to wait until a fresh strip has passed,
-     the explanation doesn't vouch for the bowl, and any caption is "No fault seen".
+     apply and rule 13 gives no warning. The caption is "Passed", and the explanation says "The
+     chocolate is in temper", just when a remedy says that. *Tested:* otherwise that remedy says to
+     wait until a fresh strip has passed, the explanation doesn't vouch for the bowl, and any caption
+     is "No fault seen".
    - *Proved:* the remedy for a ruinous cause, whether it stands or only comes nearest, begins by
      telling you to keep the bowl and taste a fresh strip. That step is left out just when you've
      tasted that very fault, or the finding calls for the same advice above all its remedies.
@@ -87,7 +95,8 @@ That the page shows what those functions decide, and in the right words, is only
    check is needed just when one of its answers would rule out one remaining cause and keep another,
    except that the melt is always needed while a ruinous cause stands, and the setting time never is
    after any first answer but "On a cool bench". The slip asks the first needed check after its last
-   answer, and ends just when there's none. No tick or change makes it miss a needed check, though a
+   answer. When there's none it ends, unless rule 13 or 14 calls for the melt, which is then asked
+   even if no cause fits. No tick or change makes it miss a needed check, though a
    slip that was saved under an older key may already have missed one. A check is only called no help
    if it couldn't part the causes that the answers before it would name. Once no cause fits, the rest
    are marked "Not asked".
@@ -100,30 +109,40 @@ That the page shows what those functions decide, and in the right words, is only
      *Tested:* that its words say it won't temper again.
    - *Proved:* without a bad taste, the nearest are exactly those with the fewest answers against
      them, and those with the fewest among the causes that fit the last answer. So every finding
-     names a cause that fits the last answer.
+     names a cause that fits the last answer. "Can't tell" at the melt doesn't count as the last.
 10. **A check is suggested for a fresh strip only if it could help.** *Proved:* the suggestions are
     exactly the checks where you ticked "Can't tell" and that, on a strip from the bench, could rule
     out one remaining cause and keep another. They're in the order of the checks.
-11. **"This bowl" lists the earlier strips, oldest first.** Each line has the strip's number, the
-    causes named and the stamp (or "Not finished"), any melt, and what you did next. That's Nothing,
-    "Tempered it again", or the remedy for a fault that the finding names and that doesn't ruin the
-    chocolate. "This is a new bowl" forgets the earlier strips, and the numbers go on.
+11. **"This bowl" lists the earlier strips, oldest first.** *Proved:* a fresh strip adds one line,
+    with the strip's number, the causes named and the stamp (or "Not finished"), any melt, and what
+    you did next. "This is a new bowl" empties the record, and no tick or choice of chocolate alters
+    it. A remedy is offered just for a fault that the finding names and that doesn't ruin the
+    chocolate. *Tested:* that the record is saved and printed, and that the strip numbers go on.
     - **Where this stops:** a slip that's unreadable or erased loses its record, and so any doubt.
-      Its notice says that the record is gone.
-12. **You aren't sent back to a remedy that has failed.** It counts as tried until a strip says
-    "Passed" or you temper the bowl again, and is marked with the latest strip that it followed. If a
-    finding stamped "Yes" names a tried cause and "Nothing wrong" is ruled out, it says to try its
-    first untried cause next, or else to temper again from the start.
-13. **A bad taste follows the bowl, which is never passed until a later strip has melted cleanly.**
-    The bowl is in doubt when the latest melt that you could judge on an earlier strip was bad. The
-    slip then always ends with the melt.
-    - A clean melt ends the doubt, and another bad taste becomes the one to confirm.
-    - The same bad taste confirms the fault. The stamp is "No", with no advice to try another strip.
-    - After "Can't tell" the stamp is "Not certain", with a warning not to use the bowl.
-    - **Earlier strips never rule a cause out or bring one back.**
-14. **A bad taste can't be lost by changing an earlier answer.** That slip too always ends with the
-    melt. Until you answer it again, the cleared taste goes into the record as that strip's melt. One
-    strip never confirms itself.
+      Its notice says that the record is gone, and so does "This bowl" until you start a new one.
+      There's no notice if it was erased while the page was closed.
+    - Strips that the browser refused to save are lost at a reload, or when another tab saves. If
+      they had left the bowl in doubt, the address still has its `#spoiled-` mark (rule 1), and the
+      notice says that a bad taste may be missing.
+12. **You aren't sent back to a remedy that has failed.** *Proved:* it counts as tried until a strip
+    goes into the record as "Passed" or you temper the bowl again, and its mark gives the latest strip
+    that it followed. There's a "Try next" just when a finding stamped "Yes" names a tried cause and
+    not "Nothing wrong". It's the first untried cause, or if there's none, to temper again.
+13. **A bad taste follows the bowl.** *Proved:* once the record has a strip that tasted wrong, no slip
+    says "Passed" or "Use it now.", or is stamped "Yes" or "No need", until a later strip has melted
+    cleanly. The bowl is in doubt just when the latest melt that you could judge on an earlier strip
+    was bad, and the slip then always ends with the melt.
+    - *Proved:* a clean melt, or another bad taste, is judged as if there were no doubt.
+    - *Proved:* the same bad taste is stamped "No", without the advice to taste a fresh strip.
+      *Tested:* that the headline drops its advice too, and says which strip tasted the same.
+    - *Proved:* after "Can't tell" the stamp is "Not certain", and nothing under "Afterwards" says
+      "unharmed" or "can be tempered again". *Tested:* the warning, the rest of the finding's words,
+      and that the causes are those of a slip that stopped before the melt.
+    - **Earlier strips never rule a cause out or bring one back.** *Proved:* the same ticks name the
+      same causes whatever the record holds, and the causes that stand go by the ticks alone (rule 2).
+14. **A bad taste can't be lost by changing an earlier answer.** *Proved:* that slip too always ends
+    with the melt. Until you answer it again, the cleared taste goes into the record as that strip's
+    melt. *Tested:* that one strip never confirms itself.
 
 These proofs take the key's table as given. *Proved* of the table: every cause can show some sign at
 each check, none hides behind another, and the melt tastes wrong just for the ruinous ones. Its 330
@@ -146,6 +165,12 @@ fault at a time. If your chocolate's packet gives other temperatures, go by thos
   mark an earlier one "Not asked". A setting time that it already has after "Can't tell" still counts.
 - If the saved slip can't be read, or is erased while the page is open, its ticks and the kind of
   chocolate are lost. The slip says so until you start a new strip.
+- The record keeps each finding as it was shown, and lists "Can't tell" as a melt.
+- Changing the melt itself corrects a bad taste, and doesn't count as clearing it. A clean melt that's
+  been cleared doesn't go into the record, so it doesn't end a doubt.
+- While a doubt stays, "Afterwards" says "Not known until a strip melts cleanly.", and Room too warm
+  and Condensation don't say that the bowl may be fine.
+- If another tab withdraws a finding while its remedy is picked in the dialog, Nothing is picked.
 - A bookmark or link that ends in `#spoiled-3` has strips 1 to 3 asked from memory.
 - The checks that are suggested for a fresh strip suppose that it will set on the bench.
 - If the answers rule out every cause, the slip says so, and lists what's against each that it names.
@@ -157,11 +182,11 @@ It's all in site/src.
 | | |
 |-|-|
 | The knowledge | `causes`, `checks`, `signs`, `key`, `chocolate`, `wording`, `remedies` |
-| The rules | `evidence`, `slip`, `finding`, `bench_record` |
+| The rules | `evidence`, `slip`, `finding`, `bowl`, `bench_record` |
 | The state | `bench`, `unsaved_wear` |
-| The views | `app`, `particulars`, `questions`, `tick_box`, `margin`, `report`, `fresh_strip` |
+| The views | `app`, `particulars`, `questions`, `tick_box`, `margin`, `report`, `this_bowl`, `fresh_strip` |
 | The drawings | `surface`, `swatch`, `specimen`, `curve` |
 
-The page uses Stet's look, icons, dialog and relative time. It leaves out toasts, since a new slip
-has to wait for a new strip and so asks first; tooltips, since every hint is printed; and
-extra/data_table, since the margin is a fixed list with nothing to sort or filter.
+The page uses Stet's look, icons, dialog and relative time, and extra/data_table for the record. It
+leaves out toasts, since a new slip has to wait for a new strip and so asks first, and tooltips, since
+every hint is printed.
