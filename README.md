@@ -7,7 +7,8 @@ Choose your chocolate, and tick what you find. Causes are ruled through in the m
 window shows the answer that did it. The finished slip names the likely fault, says what to do with
 the bowl now, and is stamped with whether the chocolate can be tempered again. Tick another box to
 change an answer, or press **New strip** to say what you did to the bowl and start again. The slip
-lists the bowl's earlier strips at its foot. It's kept in your browser, and can be printed.
+lists the bowl's earlier strips at its foot, and **Remove** takes out a line that's there by mistake.
+The slip is kept in your browser, and can be printed.
 
 It's written in Stet, whose pages are experimental, and has only been tried in Chromium. There's no
 server. These need Node 22.15 or later:
@@ -27,13 +28,17 @@ server. These need Node 22.15 or later:
    while the page is closed looks like a first visit (rule 1).
 5. **"Fridge or damp air" is one box,** so a strip from damp air gets the allowance for cold too.
 6. **Too little seed and Overheating may remain together** after a chilled strip.
+7. **"Can't tell" replaces a cleared bad taste,** since it answers the melt again (rule 14). So a strip
+   that once tasted burnt can pass if its other ticks are changed to flawless.
+8. **A doubt that the browser refused to save doesn't outlast a reload.** The slip only warns that a
+   bad taste may be missing (rule 11).
 
-## Questions for the owner
+## A question for the owner
 
-1. **Should "Can't tell" replace a cleared bad taste?** It does, since it answers the melt again
-   (rule 14). So a strip that once tasted burnt can pass if its other ticks are changed to flawless.
-2. **Should a doubt outlast a reload when the browser refuses to save?** It doesn't, and the slip
-   only warns that a bad taste may be missing (rule 11).
+**Should removing a line ever end a doubt?** The slip goes by the lines that are left, but a bowl that
+tasted wrong must never pass until a later strip has melted cleanly (rule 13). That rule is kept, so
+a line isn't removed while the bowl's doubt would go with it (rule 15). A bad taste that went into the
+record by mistake therefore costs one more tasted strip.
 
 ## The rules, and what's proved
 
@@ -127,7 +132,8 @@ That the page shows what those functions decide, and in the right words, is only
 12. **You aren't sent back to a remedy that has failed.** *Proved:* it counts as tried until a strip
     goes into the record as "Passed" or you temper the bowl again, and its mark gives the latest strip
     that it followed. There's a "Try next" just when a finding stamped "Yes" names a tried cause and
-    not "Nothing wrong". It's the first untried cause, or if there's none, to temper again.
+    not "Nothing wrong". It's the remedy for the first untried cause, or if there's none, to temper
+    again.
 13. **A bad taste follows the bowl.** *Proved:* once the record has a strip that tasted wrong, no slip
     says "Passed" or "Use it now.", or is stamped "Yes" or "No need", until a later strip has melted
     cleanly. The bowl is in doubt just when the latest melt that you could judge on an earlier strip
@@ -143,6 +149,12 @@ That the page shows what those functions decide, and in the right words, is only
 14. **A bad taste can't be lost by changing an earlier answer.** *Proved:* that slip too always ends
     with the melt. Until you answer it again, the cleared taste goes into the record as that strip's
     melt. *Tested:* that one strip never confirms itself.
+15. **"Remove" takes out only the line that you named,** once you've said "Remove it", even with two
+    tabs open. The other lines keep their numbers, words and order, and this slip keeps its number,
+    its ticks and its margin. Tried remedies and any doubt go by the lines that are left.
+    - **A removal never ends a doubt** (rule 13). If the doubt would go with a line, its "Remove"
+      says why it has to stay. It can go once a later strip is in the record with a clean melt.
+    - With no lines left, "This bowl" is hidden, unless it has a lost record to report.
 
 These proofs take the key's table as given. *Proved* of the table: every cause can show some sign at
 each check, none hides behind another, and the melt tastes wrong just for the ruinous ones. Its 330
