@@ -1,7 +1,7 @@
 import test_tabs { BrowserTab, css, open_tab }
 import ./helpers {
-  acrid, answer, asked, change_to, dip, flawless, pass_over, pass_over_all, record, streaky, ticked,
-  verdict,
+  acrid, answer, asked, change_to, dip, flawless, pass_over, pass_over_all, record, seed_remedy,
+  stirring_remedy, streaky, ticked, verdict,
 }
 
 with test_tabs
@@ -22,16 +22,17 @@ fn open_stirred() -> BrowserTab {
   tab = open_tab("/")
   answer(tab, streaky)
   expect advice(tab) == [easiest_first, stirring, seed]
-  dip(tab, after: stirring)
+  dip(tab, after: stirring_remedy)
   tab
 }
 
 test "she's sent to each remedy in turn, and then to temper the bowl again" {
   tab = open_stirred()
   answer(tab, streaky)
-  expect advice(tab) == ["Try next: Too little seed", stirring, "Tried after strip 1", seed]
+  expect advice(tab)
+    == ["Try next: the remedy for Too little seed", stirring, "Tried after strip 1", seed]
   expect tab.count(css("article li")) == 5
-  dip(tab, after: seed)
+  dip(tab, after: seed_remedy)
   tab.reload()
   answer(tab, streaky)
   expect advice(tab) == [
@@ -62,13 +63,14 @@ test "a chilled strip with no fault doesn't clear them, nor does an unfinished o
   dip(tab)
   dip(tab)
   answer(tab, streaky)
-  expect advice(tab) == ["Try next: Too little seed", stirring, "Tried after strip 1", seed]
+  expect advice(tab)
+    == ["Try next: the remedy for Too little seed", stirring, "Tried after strip 1", seed]
 }
 
 test "a cause that stands alone is marked too, with the latest strip that its remedy followed" {
   tab = open_stirred()
   answer(tab, streaky)
-  dip(tab, after: stirring)
+  dip(tab, after: stirring_remedy)
   answer(tab, ["On a cool bench", "In patches", "Lumpy"])
   expect verdict(tab) == [stirring, "Yes"]
   expect advice(tab) == ["Tried after strip 2", "Try next: temper it again from the start."]
@@ -96,9 +98,10 @@ test "a slip that was saved without a record opens with its ticks, and begins on
   tab.reload()
   expect ticked(tab).join(", ") == streaky.join(", ") and verdict(tab) == ["2 causes remain", "Yes"]
   expect tab.count(css("#this-bowl, .lost-slip")) == 0
-  dip(tab, after: seed)
+  dip(tab, after: seed_remedy)
   answer(tab, streaky)
-  expect advice(tab) == ["Try next: Too little stirring", stirring, seed, "Tried after strip 3"]
+  expect advice(tab)
+    == ["Try next: the remedy for Too little stirring", stirring, seed, "Tried after strip 3"]
 }
 
 const how_does_it_melt = "How does it melt?"
@@ -198,7 +201,7 @@ test "another bad taste becomes the one to confirm, and the latest strip to have
   expect earlier_taste(tab) == ["Strip 2 tasted the same."]
   dip(tab)
   answer(tab, streaky[..8] + ["Can't tell"])
-  dip(tab, after: seed)
+  dip(tab, after: seed_remedy)
   answer(tab, streaky[..8] + ["Can't tell"])
   expect earlier_taste(tab) == [warning(3)]
   expect advice(tab) == [easiest_first, stirring, seed, "Tried after strip 4"]

@@ -61,7 +61,11 @@ view Question(on.reply: Treatment?) {
             checked={@picked == treatment}
             on.change={@chosen = treatment}
           />
-          {treatment.label()}
+          if treatment is :remedy(cause) {
+            "Remedy for {cause.title}"
+          } else {
+            "{treatment.label()}"
+          }
         </label>
       }
     </fieldset>

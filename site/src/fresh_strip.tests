@@ -1,15 +1,21 @@
 import test_tabs { BrowserTab, css, open_tab }
-import ./helpers { acrid, answer, change_to, dip, flawless, pass_over_all, record, streaky, ticked }
+import ./helpers {
+  acrid, answer, change_to, dip, flawless, pass_over_all, record, seed_remedy, stirring_remedy,
+  streaky, ticked,
+}
 
 with test_tabs
 
-// Opens the dialog, and reads what it offers besides the three choices that it always has.
+// Opens the dialog, and reads whose remedies it offers besides the three choices that it always
+// has.
 fn remedies_offered(tab: BrowserTab) -> Text {
   tab.click("New strip")
   choices = tab.texts(css("dialog label"))
   expect choices[0] == "Nothing" and tab.is_checked("Nothing")
   expect choices[choices.size - 2..] == ["Tempered it again", "This is a new bowl"]
-  choices[1..choices.size - 2].join(", ")
+  choices[1..choices.size - 2]
+    .map(choice => Text(choice.strip_prefix("Remedy for ") else panic("{choice} isn't a remedy")))
+    .join(", ")
 }
 
 test "what she did counts only once she has dipped" {
@@ -17,12 +23,12 @@ test "what she did counts only once she has dipped" {
   answer(tab, streaky)
   expect remedies_offered(tab) == "Too little stirring, Too little seed"
   expect tab.is_visible("What did you do to the bowl?")
-  tab.click("Too little stirring")
+  tab.click(stirring_remedy)
   if each(true, false) { tab.click("Keep this slip") } else { tab.press("escape") }
   expect ticked(tab).size == 9 and record(tab).is_empty()
   tab.click("Test a fresh strip")
   expect tab.is_checked("Nothing")
-  tab.click("Too little stirring")
+  tab.click(stirring_remedy)
   tab.click("I've dipped it")
   expect tab.texts(css(".serial, .tally")) == ["No. 0002", "10 of 10 left"]
   expect record(tab)
@@ -59,7 +65,7 @@ test "a remedy stops being picked if another tab withdraws its finding" {
   (first, second) = (open_tab("/"), open_tab("/"))
   answer(first, streaky)
   first.click("New strip")
-  first.click("Too little seed")
+  first.click(seed_remedy)
   change_to(second, "On time")
   expect first.is_checked("Nothing") and first.count(css("dialog label")) == 3
   first.click("I've dipped it")

@@ -49,6 +49,9 @@ pub const acrid: List<Str> = [
   "On a cool bench", "Very late", "One even colour", "Soft or melting", "Greasy", "Bends", "Burnt",
 ]
 
+pub const stirring_remedy = "Remedy for Too little stirring"
+pub const seed_remedy = "Remedy for Too little seed"
+
 pub fn dip(tab: BrowserTab, after: Str = "Nothing") {
   tab.click("New strip")
   tab.click(after)

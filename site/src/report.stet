@@ -71,7 +71,7 @@ view Headline(found: Finding) {
     }
     <EarlierTaste/>
     match advice {
-      some(:remedy(cause)) => <p class="try-next">"Try next: {cause.title}"</p>
+      some(:remedy(cause)) => <p class="try-next">"Try next: the remedy for {cause.title}"</p>
       some(:temper_again) => <p class="try-next">"Try next: temper it again from the start."</p>
       none => {}
     }

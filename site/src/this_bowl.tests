@@ -1,5 +1,7 @@
 import test_tabs { css, open_tab }
-import ./helpers { acrid, answer, dip, flawless, pass_over_all, record, streaky }
+import ./helpers {
+  acrid, answer, dip, flawless, pass_over_all, record, seed_remedy, stirring_remedy, streaky,
+}
 
 with test_tabs
 
@@ -7,7 +9,7 @@ test "the record lists the earlier strips, oldest first, and outlasts a reload o
   tab = open_tab("/")
   answer(tab, streaky)
   expect not tab.is_visible(css("#this-bowl"))
-  dip(tab, after: "Too little seed")
+  dip(tab, after: seed_remedy)
   for ticks in [flawless[..], streaky[..2], acrid[..]] {
     answer(tab, ticks)
     dip(tab)
@@ -37,7 +39,7 @@ test "the longest line fits at any width, and is printed" {
   tab = open_tab("/")
   tab.set_reduced_motion(true)
   pass_over_all(tab)
-  dip(tab, after: "Too little stirring")
+  dip(tab, after: stirring_remedy)
   for width in [340, 720, 980, 1280] {
     tab.resize(width, 740)
     edge = tab.bounding_box(css("#this-bowl"))
