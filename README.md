@@ -51,10 +51,11 @@ That the page shows what those functions decide, and in the right words, is only
    memory only" in place of its instruction, whatever is ticked next. The first time through, no
    check is asked from memory. *Tested:* that this holds across reloads, and between two tabs.
    - **Only "I've dipped it" makes the strip whole again.** *Proved:* no tick or choice of chocolate
-     takes wear away, the page starts a fresh strip only with a reply from that button's dialog, and
-     it writes to storage only through `bench.save`. That relies on Stet's experimental model of a
-     page. *Tested:* that only that button gives a reply, and that `save` changes the slip only by
-     applying the change that it's given.
+     takes wear away, the page starts a fresh strip only after the reply "I've dipped it", only the
+     dialog's buttons can reply, and the page writes to storage only through `bench.save`. That relies
+     on Stet's experimental model of a page. *Tested:* that a button shows the label that it replies
+     with, since no claim can read markup, and that `save` changes the slip only by applying the change
+     that it's given.
    - **A saved slip that can't be read or believed counts as a used-up strip.** *Proved:* it's
      replaced by one that asks everything but the melt from memory. *Checked on every read:* that
      the answers are in order, and that the saved wear covers them. *Tested:* which texts are

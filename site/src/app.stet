@@ -14,9 +14,12 @@ const config = site.Config { base: "./" }
 // The strip's wear is only reset once she has said that she has a fresh one, and nothing else on
 // the page can write over the slip.
 claim before Bench.apply(_, change) {
-  if change is :fresh_strip(_, done) { fresh_strip.ask_to_dip returned some(done) }
+  if change is :fresh_strip(_, done) {
+    fresh_strip.reply(label: "I've dipped it", picked: done) returned some(done)
+  }
 }
 
+claim never uses fresh_strip.reply except [fresh_strip.ReplyButton]
 claim never uses Storage.set except [bench.save]
 
 view Page() {

@@ -3,38 +3,21 @@ import widgets/dialog
 import ./bench
 import ./bowl { Treatment, treatments }
 
-var is_asking = false
-var reply: Treatment? = none
+const dipped = "I've dipped it"
 
-pub view FreshStripButton(label: Str, ...button) {
-  <button on.click={offer_fresh_strip()} ...><Icon name={icons.rotate_ccw}/>{label}</button>
-}
+var is_asking = false
 
 // A blank slip asks her to inspect the surface, so she has to know that it needs another strip.
-action offer_fresh_strip() {
-  skip if running
-
-  done = await ask_to_dip() else return
-  bench.start_fresh_strip(done)
-  Window.focus("check-place")
-  Window.scroll_to("slip")
+pub view FreshStripButton(label: Str, ...button) {
+  <button on.click={@is_asking = true} ...><Icon name={icons.rotate_ccw}/>{label}</button>
 }
 
-// What she did to the bowl, or none if she's keeping this slip. Unlike dialog.confirm, it can offer
-// a choice.
-fn ask_to_dip() -> Treatment? {
-  @is_asking = true
-  await until not @is_asking
-  @reply
-}
-
+// Unlike dialog.confirm, this can offer a choice.
 pub view FreshStripDialog() {
-  if @is_asking {
-    <Question on.reply={(@reply, @is_asking) = (value, false)}/>
-  }
+  if @is_asking { <Question/> }
 }
 
-view Question(on.reply: Treatment?) {
+view Question() {
   var chosen = Treatment.nothing
   live offered = treatments(bench.slip)
 
@@ -45,7 +28,7 @@ view Question(on.reply: Treatment?) {
     class="confirm"
     aria-label="Dip a fresh strip"
     aria-describedby="how-to-dip"
-    on.close={on.reply(none)}
+    on.close={@is_asking = false}
   >
     <h2>"Dip a fresh strip"</h2>
     <p id="how-to-dip">
@@ -70,8 +53,27 @@ view Question(on.reply: Treatment?) {
       }
     </fieldset>
     <div class="confirm-buttons">
-      <button on.click={on.reply(none)}>"Keep this slip"</button>
-      <button class="primary" on.click={on.reply(@picked)}>"I've dipped it"</button>
+      <ReplyButton label="Keep this slip" picked={@picked}/>
+      <ReplyButton label={dipped} picked={@picked}/>
     </div>
   </dialog.AlertDialog>
+}
+
+// No claim can read markup. So a button replies with the label that it shows, and the claims in
+// app.stet go by that.
+view ReplyButton(label: Str, picked: Treatment) {
+  fn press() {
+    done = reply(label, picked) else return
+    bench.start_fresh_strip(done)
+    Window.focus("check-place")
+    Window.scroll_to("slip")
+  }
+
+  <button class.primary={label == dipped} on.click={press()}>{label}</button>
+}
+
+// Closes the dialog, and returns what she did to the bowl, or none if she's keeping this slip.
+fn reply(label: Str, picked: Treatment) -> Treatment? {
+  @is_asking = false
+  if label == dipped { picked } else { none }
 }

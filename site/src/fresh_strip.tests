@@ -71,3 +71,11 @@ test "a remedy stops being picked if another tab withdraws its finding" {
   first.click("I've dipped it")
   expect record(second) == ["Strip 1 | Not finished | — | — | Nothing"]
 }
+
+test "a double press starts just one strip" {
+  tab = open_tab("/")
+  tab.click("New strip")
+  expect tab.texts(css("dialog button")) == ["Keep this slip", "I've dipped it"]
+  tab.double_click("I've dipped it")
+  expect tab.texts(css(".serial")) == ["No. 0002"] and record(tab).size == 1
+}
