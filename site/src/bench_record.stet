@@ -1,9 +1,9 @@
 // What the page keeps between visits, and every change that can be made to it.
 import json { Json }
-import ./bowl { Strip, Treatment, verdict_of }
+import ./bowl { Strip, Treatment, must_stay, verdict_of, without }
 import ./checks { Check }
 import ./chocolate { Chocolate }
-import ./evidence { Answer }
+import ./evidence { Answer, standing }
 import ./slip { Slip }
 
 pub data Bench {
@@ -47,6 +47,7 @@ pub type Change =
   | tick(Answer)
   | choose(Chocolate)
   | fresh_strip(dipped_at: Moment, done: Treatment)
+  | remove_line(Strip)
   | lose_track(is_erased: Bool)
 
 pub fn Bench.apply(edit self, change: Change) {
@@ -70,7 +71,26 @@ pub fn Bench.apply(edit self, change: Change) {
     == (change is :lose_track(true)
       or (old @was_record_lost and change is not :fresh_strip(_, :new_bowl)))
 
-  // A fresh strip adds a line to the record, unless it's from a new bowl. Nothing else alters it.
+  // Removing a line leaves this slip its number, its ticks and its margin.
+  claim if change is :remove_line(_) {
+    identical(self, Bench { ..old self, slip: @slip })
+      and @slip.answers == old @slip.answers
+      and standing(@slip.answers) == standing(old @slip.answers)
+  }
+
+  // A bad taste that goes into the record puts the bowl in doubt. Whatever she removes, it takes a
+  // clean melt or a new bowl to end that.
+  claim if change is :fresh_strip(_, done) and done != :new_bowl {
+    if old @slip.melt() is some(:saw(:oily | :gritty | :burnt)) { @slip.doubt() is not none }
+  }
+
+  claim if old @slip.doubt() is not none and @slip.doubt() is none {
+    change is :fresh_strip(_, done)
+      and (done == :new_bowl or old @slip.melt() is some(:saw(:creamy | :instant)))
+  }
+
+  // A fresh strip adds a line to the record, unless it's from a new bowl, and a removal takes out
+  // the line that she named. Nothing else alters it.
   claim match change {
     :fresh_strip(_, :new_bowl) => @slip.record.is_empty()
     :fresh_strip(_, done) => @slip.record
@@ -82,6 +102,8 @@ pub fn Bench.apply(edit self, change: Change) {
           done_next: done,
         },
       ]
+    :remove_line(strip) if not must_stay(old @slip.record, strip) =>
+      @slip.record == without(old @slip.record, strip)
     else => @slip.record == old @slip.record
   }
 
@@ -104,6 +126,7 @@ pub fn Bench.apply(edit self, change: Change) {
       @was_slip_lost = false
       if done == :new_bowl { @was_record_lost = false }
     }
+    :remove_line(strip) => @slip.remove_line(strip)
     :lose_track(is_erased) => {
       @slip = @slip.used_up()
       @was_slip_lost = true

@@ -83,3 +83,45 @@ test "over many strips, the bowl agrees with a plain model of it" (visits: Visit
 
   expect restore(json.encode(bench)) == bench
 }
+
+// The model reads the lines from the top, keeping notes of what's been tried and of any bad taste.
+fn notes_on(lines: [Strip]) -> (Map<Cause, Int>, Int?) {
+  var tried = Map<Cause, Int>()
+  var tasted_wrong: Int? = none
+  for line in lines {
+    if line.verdict?.has_passed == true or line.done_next == :tempered_again { tried.clear() }
+    if line.done_next is :remedy(cause) { tried[cause] = line.number }
+    if line.melt is some(:saw(:creamy | :instant)) { tasted_wrong = none }
+    if line.melt is some(:saw(:oily | :gritty | :burnt)) { tasted_wrong = line.number }
+  }
+
+  (tried, tasted_wrong)
+}
+
+test "whichever lines she removes, the bowl goes by those that are left" (
+  visits: Visits,
+  picks: [u8; 12],
+) {
+  var bench = Bench {}
+  for visit in visits {
+    _ = fill_in(edit bench, visit)
+    offered = treatments(bench.slip).filter(done => done != :new_bowl)
+    bench.apply(:fresh_strip(Clock.now(), offered[Int(visit.treatment) % offered.size]))
+  }
+
+  // Another tab may have removed the line already, so she can pick any that there has been.
+  every_line = copy bench.slip.record
+  var lines = copy every_line
+  for pick in picks[..every_line.size] {
+    named = every_line[Int(pick) % every_line.size]
+    bench.apply(:remove_line(named))
+    others = lines.filter(line => line.number != named.number)
+    if notes_on(lines).1 is none or notes_on(others).1 is not none { lines = others }
+
+    (tried, tasted_wrong) = notes_on(lines)
+    expect bench.slip.record == lines and bench.slip.doubt()?.strip_number == tasted_wrong
+    for cause in Cause.all {
+      expect tried_after(bench.slip.record, cause) == tried.get(cause)
+    }
+  }
+}

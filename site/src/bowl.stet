@@ -149,6 +149,26 @@ pub fn doubt_in(record: [Strip]) -> Doubt? {
 
 fn was_judged(strip: Strip) -> Bool { strip.melt is some(:saw(sign)) and sign.check == :melt }
 
+// A line is known by all that it says. Its position changes when another tab removes one above it,
+// and its number comes round again if the slip is lost.
+pub fn without(record: [Strip], strip: Strip) -> List<Strip> {
+  claim if record.has(strip) {
+    any at in 0..record.size { record[at] == strip and result == record[..at] + record[at + 1..] }
+  } else {
+    result == record
+  }
+
+  at = record.find(strip) else return record
+  record[..at] + record[at + 1..]
+}
+
+// Without this line, a bowl that tasted wrong could pass before any strip had melted cleanly.
+pub fn must_stay(record: [Strip], strip: Strip) -> Bool {
+  claim if result { record.has(strip) and strip.melt is some(:saw(:oily | :gritty | :burnt)) }
+
+  doubt_in(record) is not none and doubt_in(without(record, strip)) is none
+}
+
 // Moulding a batch from a bowl that tasted wrong is the harm that the record is there to prevent.
 pub proof fn never_passed_until_a_clean_melt(
   slip: Slip,

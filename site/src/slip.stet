@@ -1,6 +1,6 @@
 // One inspection of one strip.
 import json { Json }
-import ./bowl { Doubt, Strip, doubt_in }
+import ./bowl { Doubt, Strip, doubt_in, must_stay, without }
 import ./checks { Check, Wear }
 import ./evidence { Answer, is_needed, next_check }
 
@@ -41,6 +41,16 @@ pub fn Slip.used_up(take self) -> Slip {
 }
 
 pub fn Slip.doubt(self) -> Doubt? { doubt_in(@record) }
+
+// Takes a line out of the record, unless the bowl's doubt would go with it.
+pub fn Slip.remove_line(edit self, strip: Strip) {
+  spec left = without(old @record, strip)
+  spec would_end_doubt = old @doubt() is not none and doubt_in(left) is none
+  claim @record == if would_end_doubt { old @record } else { left }
+  claim identical(self, Slip { ..old self, record: @record })
+
+  if not must_stay(@record, strip) { @record = without(@record, strip) }
+}
 
 // Whether the slip has to end with the melt, whatever its answers are.
 fn Slip.must_taste(self) -> Bool { @doubt() is not none or @has_cleared_bad_taste() }
