@@ -1,10 +1,12 @@
 import site
+import widgets/dialog
 import ./bench
 import ./bench_record { Bench }
 import ./fresh_strip { FreshStripButton, FreshStripDialog }
 import ./margin { Margin }
 import ./particulars { Particulars }
 import ./questions { Questions }
+import ./remove_line { RemovalDialogs }
 import ./report { Report }
 import ./specimen { Specimen }
 import ./this_bowl { ThisBowl }
@@ -21,6 +23,13 @@ claim before Bench.apply(_, change) {
 
 claim never uses fresh_strip.reply except [fresh_strip.ReplyButton]
 claim never uses Storage.set except [bench.save]
+
+// A line is only removed once she has agreed to a question that gives its number.
+claim before Bench.apply(_, change) {
+  if change is :remove_line(strip) {
+    dialog.confirm("Remove strip {strip.number}?", accept: "Remove it") returned true
+  }
+}
 
 view Page() {
   <main id="slip" class="light chocolate-{bench.chocolate.name}">
@@ -64,5 +73,6 @@ view Page() {
       </aside>
     </div>
     <FreshStripDialog/>
+    <RemovalDialogs/>
   </main>
 }

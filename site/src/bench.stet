@@ -2,7 +2,7 @@
 // that the strip has been broken.
 import storage
 import ./bench_record { Bench, Change, restore }
-import ./bowl { Treatment }
+import ./bowl { Strip, Treatment }
 import ./chocolate { Chocolate }
 import ./evidence { Answer, standing }
 import ./unsaved_wear
@@ -32,6 +32,8 @@ pub fn tick(answer: Answer) { save(:tick(answer)) }
 pub fn choose(kind: Chocolate) { save(:choose(kind)) }
 
 pub fn start_fresh_strip(done: Treatment) { save(:fresh_strip(Clock.now(), done)) }
+
+pub fn remove_line(strip: Strip) { save(:remove_line(strip)) }
 
 task recall_unsaved_wear {
   if unsaved_wear.covers(@strip_number) { save(:lose_track(is_erased: false)) }

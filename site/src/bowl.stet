@@ -153,7 +153,9 @@ fn was_judged(strip: Strip) -> Bool { strip.melt is some(:saw(sign)) and sign.ch
 // and its number comes round again if the slip is lost.
 pub fn without(record: [Strip], strip: Strip) -> List<Strip> {
   claim if record.has(strip) {
-    any at in 0..record.size { record[at] == strip and result == record[..at] + record[at + 1..] }
+    any at in 0..record.size {
+      record[at] == strip and result == record[..at] + record[at + 1..]
+    }
   } else {
     result == record
   }
@@ -164,7 +166,9 @@ pub fn without(record: [Strip], strip: Strip) -> List<Strip> {
 
 // Without this line, a bowl that tasted wrong could pass before any strip had melted cleanly.
 pub fn must_stay(record: [Strip], strip: Strip) -> Bool {
-  claim if result { record.has(strip) and strip.melt is some(:saw(:oily | :gritty | :burnt)) }
+  claim if result {
+    record.has(strip) and strip.melt is some(:saw(:oily | :gritty | :burnt))
+  }
 
   doubt_in(record) is not none and doubt_in(without(record, strip)) is none
 }

@@ -1,7 +1,7 @@
 import test_tabs { BrowserTab, css, open_tab }
 import ./helpers {
-  acrid, answer, asked, change_to, dip, flawless, pass_over, pass_over_all, record, seed_remedy,
-  stirring_remedy, streaky, ticked, verdict,
+  acrid, answer, asked, change_to, dip, flawless, pass_over, pass_over_all, record, remove,
+  seed_remedy, stirring_remedy, streaky, ticked, verdict,
 }
 
 with test_tabs
@@ -87,6 +87,44 @@ test "a tried cause is only marked if the stamp isn't Yes, or while Nothing wron
   answer(tab, flawless[5..] + ["Slow and creamy"])
   expect verdict(tab).last() == "Yes"
   expect advice(tab) == [easiest_first, "Nothing wrong", stirring, "Tried after strip 1"]
+}
+
+test "a remedy that only a removed line had no longer counts as tried" {
+  tab = open_stirred()
+  answer(tab, streaky)
+  expect advice(tab).first() == "Try next: the remedy for Too little seed"
+  remove(tab, 1)
+  expect verdict(tab) == ["2 causes remain", "Yes"]
+    and advice(tab) == [easiest_first, stirring, seed]
+}
+
+test "a remedy that another line has too is marked with that one" {
+  tab = open_stirred()
+  for remedy in [stirring_remedy, seed_remedy] {
+    answer(tab, streaky)
+    dip(tab, after: remedy)
+  }
+
+  answer(tab, streaky)
+  start_over = "Try next: temper it again from the start."
+  expect advice(tab) == [start_over, stirring, "Tried after strip 2", seed, "Tried after strip 3"]
+  remove(tab, 2)
+  expect advice(tab) == [start_over, stirring, "Tried after strip 1", seed, "Tried after strip 3"]
+  remove(tab, 1)
+  expect advice(tab)
+    == ["Try next: the remedy for Too little stirring", stirring, seed, "Tried after strip 3"]
+}
+
+test "a remedy that a removed line had cleared counts again" {
+  tab = open_stirred()
+  (ticks, done) = each((flawless[..], "Nothing"), (streaky[..], "Tempered it again"))
+  answer(tab, ticks)
+  dip(tab, after: done)
+  answer(tab, streaky)
+  expect advice(tab) == [easiest_first, stirring, seed]
+  remove(tab, 2)
+  expect advice(tab)
+    == ["Try next: the remedy for Too little seed", stirring, "Tried after strip 1", seed]
 }
 
 // The page saved this before it kept a record.

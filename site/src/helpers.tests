@@ -58,10 +58,16 @@ pub fn dip(tab: BrowserTab, after: Str = "Nothing") {
   tab.click("I've dipped it")
 }
 
-// The lines under "This bowl", with bars between their cells.
+pub fn remove(tab: BrowserTab, strip: Int) {
+  tab.click("Remove strip {strip}")
+  tab.click("Remove it")
+}
+
+// The lines under "This bowl", with bars between their cells, and without their buttons.
 pub fn record(tab: BrowserTab) -> List<Text> {
   List.filled_by(
     tab.count(css("#this-bowl tbody tr")),
-    at => tab.texts(css("#this-bowl tbody tr:nth-child({at + 1}) > *")).join(" | "),
+    at => tab.texts(css("#this-bowl tbody tr:nth-child({at + 1}) > :not(:has(button))"))
+      .join(" | "),
   )
 }

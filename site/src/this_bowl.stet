@@ -3,6 +3,7 @@ import fields
 import extra/data_table { Query }
 import ./bench
 import ./bowl { Strip }
+import ./remove_line { RemoveButton }
 
 // Strip numbers can roll over, so a line is known by its position.
 data Line { position: Int, strip: Text, causes: Text, stamp: Text, melt: Text, done_next: Text }
@@ -29,17 +30,28 @@ pub view ThisBowl() {
     data_table.column("stamp", "Temper again?", sortable: false),
     data_table.column("melt", "Melt", sortable: false),
     data_table.column("done_next", "Remedy tried", sortable: false, cell_class: "wrap"),
+    data_table.actions_column("Remove", width: 96),
   ]
 
   // One page holds every line, so that they're all printed.
   live query = Query { page_size: @lines.size }
   live table = data_table.table(@lines, line => "{line.position}", @columns, @query)
 
-  <section id="this-bowl">
+  <section id="this-bowl" tabindex="-1">
     <h2 class="caption">"This bowl"</h2>
     if bench.was_record_lost {
       <p class="lost-record">"The earlier record is gone, along with any bad taste in it."</p>
     }
-    <div class="record"><data_table.Table table={@table} label="This bowl"/></div>
+    <div class="record">
+      <data_table.Table table={@table} label="This bowl">
+        view cell(line, field) {
+          if field != "actions" {
+            "{@table.cell_text(line, field)}"
+          } else if bench.slip.record.get(line.position) is some(strip) {
+            <RemoveButton strip={strip}/>
+          }
+        }
+      </data_table.Table>
+    </div>
   </section>
 }

@@ -1,0 +1,49 @@
+// Taking a line out of the bowl's record.
+import widgets/dialog
+import ./bench
+import ./bowl { Strip, must_stay }
+
+// The number of a strip that she has just been refused.
+var refused: Int? = none
+
+pub view RemoveButton(strip: Strip) {
+  <button class="small" aria-label="Remove strip {strip.number}" on.click={offer_removal(strip)}>
+    "Remove"
+  </button>
+}
+
+action offer_removal(strip: Strip) {
+  skip if running
+
+  if not must_stay(bench.slip.record, strip) {
+    is_sure = await dialog.confirm(
+      "Remove strip {strip.number}?",
+      accept: "Remove it",
+      decline: "Keep it",
+      is_destructive: true,
+    )
+    if not is_sure { return }
+    bench.remove_line(strip)
+  }
+
+  // Another tab may have left the doubt resting on this line while she was being asked.
+  if must_stay(bench.slip.record, strip) { @refused = strip.number }
+}
+
+pub view RemovalDialogs() {
+  <dialog.ConfirmDialog/>
+  if @refused is some(number) {
+    <dialog.AlertDialog
+      class="confirm"
+      aria-label="Strip {number} has to stay for now"
+      aria-describedby="why-it-stays"
+      on.close={@refused = none}
+    >
+      <h2>"Strip {number} has to stay for now"</h2>
+      <p id="why-it-stays">
+        "It tasted wrong, and without it this bowl could pass untasted. You can remove it once a later strip is in the record with a clean melt."
+      </p>
+      <div class="confirm-buttons"><button on.click={@refused = none}>"Keep it"</button></div>
+    </dialog.AlertDialog>
+  }
+}
