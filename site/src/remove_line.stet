@@ -3,6 +3,9 @@ import widgets/dialog
 import ./bench
 import ./bowl { Strip, must_stay }
 
+// The line that she was last asked about, while it's still in the record.
+var named: Strip? = none
+
 // The number of a strip that she has just been refused.
 var refused: Int? = none
 
@@ -16,18 +19,27 @@ action offer_removal(strip: Strip) {
   skip if running
 
   if not must_stay(bench.slip.record, strip) {
+    @named = strip
     is_sure = await dialog.confirm(
       "Remove strip {strip.number}?",
       accept: "Remove it",
       decline: "Keep it",
       is_destructive: true,
     )
-    if not is_sure { return }
+    if not is_sure or @named is none { return }
     bench.remove_line(strip)
   }
 
   // Another tab may have left the doubt resting on this line while she was being asked.
   if must_stay(bench.slip.record, strip) { @refused = strip.number }
+}
+
+// The numbers start again if the slip is lost, so a later line could be just like one that has
+// gone.
+task forget_a_line_that_has_gone {
+  run while @named is some(strip) and not bench.slip.record.has(strip)
+
+  @named = none
 }
 
 pub view RemovalDialogs() {

@@ -84,3 +84,60 @@ test "removing a clean melt brings back the doubt that it ended" {
   expect not tab.is_visible("Passed") and asked(tab).first() == "How does it melt?"
   expect ticked(tab) == ticks and tab.texts(css("aside li")) == margin
 }
+
+test "the line that she named is removed, though another tab has moved it up" {
+  (first, second) = (open_after(3), open_tab("/"))
+  first.click("Remove strip 2")
+  remove(second, 1)
+  first.click("Remove it")
+  expect strips(first) == ["Strip 3"] and strips(second) == ["Strip 3"]
+}
+
+test "if another tab has already removed that line, no other goes" {
+  (first, second) = (open_after(3), open_tab("/"))
+  first.click("Remove strip 2")
+  remove(second, 2)
+  first.click(each("Remove it", "Keep it"))
+  expect strips(first) == ["Strip 1", "Strip 3"] and strips(second) == strips(first)
+  expect first.count(css("dialog")) == 0
+}
+
+test "a removal keeps what another tab saved, even if this one hasn't heard of it" {
+  elsewhere = open_tab("/", browser: "other")
+  for _ in 0..4 { dip(elsewhere) }
+  remove(elsewhere, 1)
+  answer(elsewhere, ["On a cool bench"])
+  tab = open_after(3)
+  tab.click("Remove strip 2")
+  tab.store(:local, "test-strip-key", elsewhere.stored(:local, "test-strip-key"), is_heard: false)
+  tab.click("Remove it")
+  expect strips(tab) == ["Strip 3", "Strip 4"] and ticked(tab) == ["On a cool bench"]
+}
+
+// The numbers start again once the slip has been erased.
+test "a question about a line that was lost doesn't remove a later one just like it" {
+  (first, second) = (open_after(1), open_tab("/"))
+  lines = record(first)
+  first.click("Remove strip 1")
+  second.store(:local, "test-strip-key", none)
+  dip(second)
+  expect record(first) == lines
+  first.click("Remove it")
+  expect record(second) == lines
+  remove(first, 1)
+  expect record(second).is_empty()
+}
+
+test "two tabs can't end a doubt between them" {
+  (first, second) = (open_tab("/"), open_tab("/"))
+  for _ in 0..2 {
+    answer(first, acrid)
+    dip(first)
+  }
+
+  first.click("Remove strip 2")
+  remove(second, 1)
+  first.click("Remove it")
+  expect_refusal(first, 2)
+  expect strips(second) == ["Strip 2"]
+}
