@@ -63,7 +63,7 @@ view Page() {
       <div>
         <Questions/>
         if bench.asking is none { <Report/> }
-        if not bench.slip.record.is_empty() { <ThisBowl/> }
+        if not bench.slip.record.is_empty() or bench.was_record_lost { <ThisBowl/> }
       </div>
       <aside>
         <div class="pinned">

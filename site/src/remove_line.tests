@@ -141,3 +141,15 @@ test "two tabs can't end a doubt between them" {
   expect_refusal(first, 2)
   expect strips(second) == ["Strip 2"]
 }
+
+test "with no lines left, This bowl still reports a lost record" {
+  tab = open_after(1)
+  tab.store(:local, "test-strip-key", "garbled")
+  dip(tab)
+  remove(tab, 1)
+  tab.reload()
+  expect tab.texts(css("#this-bowl > *"))
+    == ["This bowl", "The earlier record is gone, along with any bad taste in it."]
+  dip(tab, after: "This is a new bowl")
+  expect not tab.is_visible(css("#this-bowl"))
+}

@@ -23,6 +23,16 @@ fn line_for(position: Int, strip: Strip) -> Line {
 }
 
 pub view ThisBowl() {
+  <section id="this-bowl" tabindex="-1">
+    <h2 class="caption">"This bowl"</h2>
+    if bench.was_record_lost {
+      <p class="lost-record">"The earlier record is gone, along with any bad taste in it."</p>
+    }
+    if not bench.slip.record.is_empty() { <Lines/> }
+  </section>
+}
+
+view Lines() {
   live lines = List.filled_by(bench.slip.record.size, at => line_for(at, bench.slip.record[at]))
   live columns = [
     data_table.column("strip", "Strip", sortable: false),
@@ -37,21 +47,15 @@ pub view ThisBowl() {
   live query = Query { page_size: @lines.size }
   live table = data_table.table(@lines, line => "{line.position}", @columns, @query)
 
-  <section id="this-bowl" tabindex="-1">
-    <h2 class="caption">"This bowl"</h2>
-    if bench.was_record_lost {
-      <p class="lost-record">"The earlier record is gone, along with any bad taste in it."</p>
-    }
-    <div class="record">
-      <data_table.Table table={@table} label="This bowl">
-        view cell(line, field) {
-          if field != "actions" {
-            "{@table.cell_text(line, field)}"
-          } else if bench.slip.record.get(line.position) is some(strip) {
-            <RemoveButton strip={strip}/>
-          }
+  <div class="record">
+    <data_table.Table table={@table} label="This bowl">
+      view cell(line, field) {
+        if field != "actions" {
+          "{@table.cell_text(line, field)}"
+        } else if bench.slip.record.get(line.position) is some(strip) {
+          <RemoveButton strip={strip}/>
         }
-      </data_table.Table>
-    </div>
-  </section>
+      }
+    </data_table.Table>
+  </div>
 }
