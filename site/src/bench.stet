@@ -33,7 +33,14 @@ pub fn choose(kind: Chocolate) { save(:choose(kind)) }
 
 pub fn start_fresh_strip(done: Treatment) { save(:fresh_strip(Clock.now(), done)) }
 
-pub fn remove_line(strip: Strip) { save(:remove_line(strip)) }
+pub fn remove_line(strip: Strip) {
+  save(:remove_line(strip))
+
+  // Removing a clean melt can bring back a doubt that was never saved, which needs its mark again.
+  if @saved.has_failed and @doubt is some(doubt) and not unsaved_wear.covers(doubt.strip_number) {
+    unsaved_wear.mark(doubt.strip_number)
+  }
+}
 
 task recall_unsaved_wear {
   if unsaved_wear.covers(@strip_number) { save(:lose_track(is_erased: false)) }

@@ -3,7 +3,7 @@ import random
 import test_tabs { BrowserTab, css, open_tab, wait }
 import ./helpers {
   acrid, answer, asked, change_to, dip, flawless, record, pass_over, pass_over_all, pass_over_to,
-  ticked,
+  remove, streaky, ticked,
 }
 
 with test_tabs
@@ -298,6 +298,35 @@ test "a bad taste that couldn't be saved isn't lost without a notice" {
   tab.reload()
   expect record(tab).size == 1
   expect tab.has_text(css(".lost-slip"), "may be missing its latest strips, and any bad taste")
+}
+
+test "an unsaved doubt that a removal has brought back isn't lost without a notice" {
+  tab = open_tab("/")
+  dip(tab)
+  tab.set_storage_full(true)
+  for ticks in [acrid[..], streaky[..]] {
+    answer(tab, ticks)
+    dip(tab)
+  }
+
+  remove(tab, 3)
+  tab.reload()
+  expect record(tab).size == 1
+  expect tab.has_text(css(".lost-slip"), "may be missing its latest strips, and any bad taste")
+}
+
+test "a removal that couldn't be saved says so, and doesn't mend a spoiled strip" {
+  tab = open_tab("/")
+  dip(tab)
+  answer(tab, acrid)
+  dip(tab)
+  tab.set_storage_full(true)
+  pass_over_to(tab, :snap)
+  remove(tab, 1)
+  expect record(tab).size == 1
+  expect tab.screen().contains("Your changes couldn't be saved on this device.")
+  tab.reload()
+  expect record(tab).size == 2 and asked(tab).last() == from_memory
 }
 
 type Deed = go_on | tick_box | choose_milk | reload | back_out | dip | garble | erase
