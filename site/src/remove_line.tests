@@ -153,3 +153,21 @@ test "with no lines left, This bowl still reports a lost record" {
   dip(tab, after: "This is a new bowl")
   expect not tab.is_visible(css("#this-bowl"))
 }
+
+test "each line's button fits a phone, and isn't printed" {
+  set_time_limit(120s)
+  tab = open_after(3)
+  tab.resize(390, 800)
+  edge = tab.bounding_box(css("#this-bowl"))
+  expect tab.texts(css("#this-bowl tr button")) == ["Remove", "Remove", "Remove"]
+  for strip in 1..=3 {
+    button = tab.bounding_box("Remove strip {strip}")
+    expect edge.x <= button.x and button.x + button.width <= edge.x + edge.width
+    expect not tab.overflows_horizontally(css("#this-bowl tr:nth-child({strip}) td:has(button)"))
+  }
+
+  for box in ["html", ".record > *"] { expect not tab.overflows_horizontally(css(box)) }
+  tab.set_printing(true)
+  expect strips(tab) == ["Strip 1", "Strip 2", "Strip 3"]
+  expect tab.texts(css("#this-bowl button")).is_empty()
+}

@@ -40,12 +40,15 @@ test "the longest line fits at any width, and is printed" {
   tab.set_reduced_motion(true)
   pass_over_all(tab)
   dip(tab, after: stirring_remedy)
-  for width in [340, 720, 980, 1280] {
+  answer(tab, streaky[..8] + ["Slow and creamy"])
+  dip(tab, after: "Tempered it again")
+  for width in [340, 660, 720, 960, 980, 1280] {
     tab.resize(width, 740)
     edge = tab.bounding_box(css("#this-bowl"))
-    last = tab.bounding_box(css("#this-bowl td:last-child"))
+    last = tab.bounding_box(css("#this-bowl tr:first-child td:last-child"))
     expect last.x + last.width <= edge.x + edge.width
     expect not tab.overflows_horizontally(css("html"))
+    expect not tab.overflows_horizontally(css(".record > *"))
   }
 
   on_screen = record(tab)
