@@ -150,12 +150,22 @@ That the page shows what those functions decide, and in the right words, is only
 14. **A bad taste can't be lost by changing an earlier answer.** *Proved:* that slip too always ends
     with the melt. Until you answer it again, the cleared taste goes into the record as that strip's
     melt. *Tested:* that one strip never confirms itself.
-15. **"Remove" takes out only the line that you named,** once you've said "Remove it", even with two
-    tabs open. The other lines keep their numbers, words and order, and this slip keeps its number,
-    its ticks and its margin. Tried remedies and any doubt go by the lines that are left.
-    - **A removal never ends a doubt** (rule 13). If the doubt would go with a line, its "Remove"
-      says why it has to stay. It can go once a later strip is in the record with a clean melt.
-    - With no lines left, "This bowl" is hidden, unless it has a lost record to report.
+15. **"Remove" takes out only the line that you named.** *Proved:* the page removes a line only after
+    "Remove it" on a question that gives its number. One line with that number and those words goes,
+    or none if it has already gone, and the rest keep their numbers, words and order. This slip keeps
+    its number, its ticks and the causes that stand in its margin. *Tested:* that each button names
+    its own line, that the line stays gone after a reload, that tried remedies and any doubt go by the
+    lines that are left, and that no other line goes when a second tab changes the record meanwhile.
+    - **A removal never ends a doubt** (rule 13). *Proved:* a removal is refused just when it would,
+      which is only ever so of a line that tasted wrong. Short of a lost record (rule 11), a doubt
+      ends only when a clean melt goes into the record, or you start a new bowl. *Tested:* that the
+      line's "Remove" then says why it has to stay.
+    - Removing a clean melt can bring a doubt back. A slip that had ended without the melt then asks
+      for it, and its standing causes aren't ringed until it has ended again. The asking is *tested*.
+    - With no lines left, "This bowl" is hidden, unless it has a lost record to report. That's
+      *tested*, and so is that the buttons aren't printed.
+    - **Where this stops:** a removal that the browser refused to save is undone by a reload, and the
+      page says that it couldn't be saved.
 
 These proofs take the key's table as given. *Proved* of the table: every cause can show some sign at
 each check, none hides behind another, and the melt tastes wrong just for the ruinous ones. Its 330
@@ -184,6 +194,7 @@ fault at a time. If your chocolate's packet gives other temperatures, go by thos
 - While a doubt stays, "Afterwards" says "Not known until a strip melts cleanly.", and Room too warm
   and Condensation don't say that the bowl may be fine.
 - If another tab withdraws a finding while its remedy is picked in the dialog, Nothing is picked.
+- If a line goes while its question is open, the question stays, and neither answer does anything.
 - A bookmark or link that ends in `#spoiled-3` has strips 1 to 3 asked from memory.
 - The checks that are suggested for a fresh strip suppose that it will set on the bench.
 - If the answers rule out every cause, the slip says so, and lists what's against each that it names.
@@ -197,9 +208,9 @@ It's all in site/src.
 | The knowledge | `causes`, `checks`, `signs`, `key`, `chocolate`, `wording`, `remedies` |
 | The rules | `evidence`, `slip`, `finding`, `bowl`, `bench_record` |
 | The state | `bench`, `unsaved_wear` |
-| The views | `app`, `particulars`, `questions`, `tick_box`, `margin`, `report`, `this_bowl`, `fresh_strip` |
+| The views | `app`, `particulars`, `questions`, `tick_box`, `margin`, `report`, `this_bowl`, `fresh_strip`, `remove_line` |
 | The drawings | `surface`, `swatch`, `specimen`, `curve` |
 
 The page uses Stet's look, icons, dialog and relative time, and extra/data_table for the record. It
-leaves out toasts, since a new slip has to wait for a new strip and so asks first, and tooltips, since
+leaves out toasts, since a new slip and a removal both ask first, and tooltips, since
 every hint is printed.
