@@ -31,7 +31,7 @@ server. These need Node 22.15 or later:
 7. **"Can't tell" replaces a cleared bad taste,** since it answers the melt again (rule 14). So a strip
    that once tasted burnt can pass if its other ticks are changed to flawless.
 8. **A doubt that the browser refused to save doesn't outlast a reload.** The slip only warns that a
-   bad taste may be missing (rule 11).
+   bad taste may be missing (see "When the slip can't be kept").
 
 ## A question for the owner
 
@@ -43,30 +43,29 @@ record by mistake therefore costs one more tasted strip.
 ## The rules, and what's proved
 
 The proofs are about the functions behind the page, and about when the page may change what's saved.
-That the page shows what those functions decide, and in the right words, is only tested.
+Three things are only tested, for every rule: that those functions get the box or choice that you
+picked, that the page shows what they decide in the right words, and that the slip is kept across
+reloads and shared between tabs. Sharing fails in one case: see "When the slip can't be kept", below.
+
+A *bad taste* is a melt of "Oily or waxy", "Gritty" or "Burnt", and a *clean melt* is "Slow and creamy"
+or "Gone at once". The *ruinous* causes can't be tempered again: Stray fat or oil, Moisture in the bowl
+and Scorching. A cause *stands* until it's ruled through. The *stamp* answers "Temper again?"
 
 1. **You're never asked to inspect a surface after being told to rub or break it.** If you go back,
    the earlier checks are asked from memory. *Proved:* answers are only taken in the order of the
    checks, and once the rub, the snap or the melt has been shown, every earlier check says "From
    memory only" in place of its instruction, whatever is ticked next. The first time through, no
-   check is asked from memory. *Tested:* that this holds across reloads, and between two tabs.
-   - **Only "I've dipped it" makes the strip whole again.** *Proved:* no tick or choice of chocolate
-     takes wear away, the page starts a fresh strip only after the reply "I've dipped it", only the
-     dialog's buttons can reply, and the page writes to storage only through `bench.save`. That relies
-     on Stet's experimental model of a page. *Tested:* that a button shows the label that it replies
-     with, since no claim can read markup, and that `save` changes the slip only by applying the change
-     that it's given.
-   - **A saved slip that can't be read or believed counts as a used-up strip.** *Proved:* it's
-     replaced by one that asks everything but the melt from memory. *Checked on every read:* that
-     the answers are in order, and that the saved wear covers them. *Tested:* which texts are
-     refused, that the page then uses the replacement, and that its own saves are read back.
-   - **So does a slip that's erased while the page is open, or whose wear couldn't be saved.** If the
-     browser refuses to save a spoiled strip, the page says so, and adds `#spoiled-` and the strip's
-     number to its address. After a reload, the last saved ticks are kept and asked from memory.
-     *Proved:* that this uses up the strip and keeps the ticks. Noticing the loss is only *tested*.
-   - **Where this stops:** another tab doesn't know of wear that couldn't be saved. Storage that's
-     erased while the page is closed looks like a first visit, and a slip that's been edited by hand
-     is believed if it passes those checks.
+   check is asked from memory.
+   - **Only "I've dipped it" gives you a whole strip again.** *Proved:* no tick, removal or choice of
+     chocolate does. The page starts a fresh strip only when a reply button sends "I've dipped it",
+     and it saves in just one place. That relies on Stet's experimental model of a page. *Tested:* that
+     those buttons are in the dialog and show the words that they send, and that saving makes no
+     change of its own.
+   - **If a slip is lost, its strip counts as used up.** *Proved:* a saved slip that can't be read is
+     replaced by one that asks everything but the melt from memory. *Checked on every read:* that the
+     answers are in order, and that the strip is at least as spoiled as they imply. *Tested:*
+     which saves are refused as unreadable, and that the page notices a slip that's erased while it's
+     open, or a spoiled strip that couldn't be saved.
 2. **"Can't tell" eliminates nothing.** *Proved,* and so are these: with your other ticks the same,
    it leaves standing every cause that any other answer to that check would, and a cause stands
    exactly when the key says that it can show every sign that's ticked.
@@ -74,23 +73,21 @@ That the page shows what those functions decide, and in the right words, is only
    finding is exactly those that do, in the margin's order.
 4. **Changing an answer clears only the answers after it.** *Proved,* and ticking the same box again
    changes nothing.
-5. **The stamp agrees with the causes.** *Proved:* it's "No" just when every remaining cause ruins
-   the chocolate and the melt was "Oily or waxy", "Gritty" or "Burnt". It's "Yes" or "No need" just
-   when none ruins it. Anything else, or no cause, is "Not certain". There are two exceptions, for a
-   bowl in doubt (rule 13): the same bad taste is always "No", and "Can't tell" is "Not certain".
+5. **The stamp agrees with the causes.** *Proved:* it's "No" just when only ruinous causes remain and
+   the strip tasted bad. It's "Yes" or "No need" just when causes remain and none is ruinous. Otherwise
+   it's "Not certain". Rule 13 makes two exceptions after an earlier strip's bad taste: the same taste
+   again is always "No", and "Can't tell" at the melt is always "Not certain".
 6. **A good bowl isn't lightly written off, nor a bad one passed.** If only ruinous causes remain
    and you couldn't judge the melt, the slip names them all, but says to keep the bowl and taste a
    fresh strip before you follow their remedies. *Proved:* the stamp is never "No" unless you tasted
-   something wrong. A slip can't end with a ruinous cause standing unless the melt was asked, nor if
-   the piece melted cleanly. "Nothing wrong" stands just when no defect is ticked.
-   - *Proved:* a remedy says "Use it now." just when "Nothing wrong" stands alone, rule 7 doesn't
-     apply and rule 13 gives no warning. The caption is "Passed", and the explanation says "The
-     chocolate is in temper", just when a remedy says that. *Tested:* otherwise that remedy says to
-     wait until a fresh strip has passed, the explanation doesn't vouch for the bowl, and any caption
-     is "No fault seen".
-   - *Proved:* the remedy for a ruinous cause, whether it stands or only comes nearest, begins by
-     telling you to keep the bowl and taste a fresh strip. That step is left out just when you've
-     tasted that very fault, or the finding calls for the same advice above all its remedies.
+   something wrong. A slip only ends with a ruinous cause standing if the melt was asked and wasn't
+   clean. "Nothing wrong" stands just when no defect is ticked.
+   - *Proved:* the slip says "Use it now." just when "Nothing wrong" stands alone, the strip can't have
+     been chilled (rule 7), and no earlier bad taste is still in question (rule 13). It says "Passed"
+     and "The chocolate is in temper" just then too. *Tested:* otherwise "Nothing wrong" is never
+     captioned better than "No fault seen", and says to wait until a fresh strip has passed.
+   - *Proved:* a remedy for a ruinous cause begins by telling you to keep the bowl and taste a fresh
+     strip, unless you've tasted that very fault, or the finding already gives that advice at its top.
 7. **A strip that may have been chilled tells less,** since cold makes any chocolate firm. After
    "Fridge or damp air", or "Can't tell" at the first question, "Dry and hard", "Smooth" and "Sharp
    snap" rule out none of Too little seed, Overheating and Stray fat or oil, so more strips get
@@ -98,24 +95,24 @@ That the page shows what those functions decide, and in the right words, is only
    finding unless another answer rules it out. *Tested:* that they count as usual after the other two
    places, and that the finding has the caution about the fridge unless it's stamped "No".
 8. **A check that wouldn't help choose a cause is skipped,** so the strip may survive. *Proved:* a
-   check is needed just when one of its answers would rule out one remaining cause and keep another,
-   except that the melt is always needed while a ruinous cause stands, and the setting time never is
-   after any first answer but "On a cool bench". The slip asks the first needed check after its last
-   answer. When there's none it ends, unless rule 13 or 14 calls for the melt, which is then asked
-   even if no cause fits. No tick or change makes it miss a needed check, though a
-   slip that was saved under an older key may already have missed one. A check is only called no help
-   if it couldn't part the causes that the answers before it would name. Once no cause fits, the rest
-   are marked "Not asked".
+   check is needed just when one of its answers would rule out one remaining cause and keep another.
+   There are two exceptions: the melt is always needed while a ruinous cause stands, and the setting
+   time is only needed after "On a cool bench".
+   - *Proved:* the slip asks the needed checks in order, and no tick or change makes it miss one. A
+     slip that was saved under an older key may already have missed one.
+   - *Proved:* a check is only called no help if it couldn't tell apart the causes that would be named
+     at that point. Once no cause fits, the rest are marked "Not asked".
+   - Rules 13 and 14 add the melt, even if no cause fits. That an unneeded melt is asked at no other
+     time is only *tested*.
 9. **If no cause fits, a bad taste counts most, and otherwise the nearest causes are named.** What's
    listed against a cause is *proved* to be just the answers that rule it out.
-   - *Proved:* after "Oily or waxy", "Gritty" or "Burnt", the finding names only the cause with that
-     taste. That cause can't be tempered again, and the stamp is never "Yes" or "No need". If another
-     answer doesn't fit it, the stamp is "Not certain", and the finding calls for the advice to keep
-     the bowl and taste a fresh strip first, unless the taste confirms an earlier strip's (rule 13).
+   - *Proved:* after a bad taste, the finding names only the ruinous cause with that taste, and the
+     stamp is never "Yes" or "No need". If another answer doesn't fit that cause, the stamp is "Not
+     certain" and you're to taste a fresh strip first, unless an earlier one tasted the same (rule 13).
      *Tested:* that its words say it won't temper again.
-   - *Proved:* without a bad taste, the nearest are exactly those with the fewest answers against
-     them, and those with the fewest among the causes that fit the last answer. So every finding
-     names a cause that fits the last answer. "Can't tell" at the melt doesn't count as the last.
+   - *Proved:* without a bad taste, the finding names the causes with the fewest answers against them.
+     It also names the best of those that fit your last answer, so that answer is never ignored.
+     "Can't tell" at the melt doesn't count as the last.
 10. **A check is suggested for a fresh strip only if it could help.** *Proved:* the suggestions are
     exactly the checks where you ticked "Can't tell" and that, on a strip from the bench, could rule
     out one remaining cause and keep another. They're in the order of the checks.
@@ -124,21 +121,16 @@ That the page shows what those functions decide, and in the right words, is only
     you did next. "This is a new bowl" empties the record, and no tick or choice of chocolate alters
     it. A remedy is offered just for a fault that the finding names and that doesn't ruin the
     chocolate. *Tested:* that the record is saved and printed, and that the strip numbers go on.
-    - **Where this stops:** a slip that's unreadable or erased loses its record, and so any doubt.
-      Its notice says that the record is gone, and so does "This bowl" until you start a new one.
-      There's no notice if it was erased while the page was closed.
-    - Strips that the browser refused to save are lost at a reload, or when another tab saves. If
-      they had left the bowl in doubt, the address still has its `#spoiled-` mark (rule 1), and the
-      notice says that a bad taste may be missing.
-12. **You aren't sent back to a remedy that has failed.** *Proved:* it counts as tried until a strip
-    goes into the record as "Passed" or you temper the bowl again, and its mark gives the latest strip
-    that it followed. There's a "Try next" just when a finding stamped "Yes" names a tried cause and
-    not "Nothing wrong". It's the remedy for the first untried cause, or if there's none, to temper
-    again.
+    The record can be lost: see "When the slip can't be kept".
+12. **A remedy that has failed is marked as tried.** *Proved:* it counts as tried until a strip goes
+    into the record as "Passed" or you temper the bowl again, and its mark gives the latest strip that
+    it followed. "Try next" gives the remedy for the first untried cause, or if there's none, says to
+    temper again. It appears just when a finding stamped "Yes" names a tried cause and doesn't name
+    "Nothing wrong". Any other finding may still tell you to begin with a remedy that you've tried.
 13. **A bad taste follows the bowl.** *Proved:* once the record has a strip that tasted wrong, no slip
     says "Passed" or "Use it now.", or is stamped "Yes" or "No need", until a later strip has melted
-    cleanly. The bowl is in doubt just when the latest melt that you could judge on an earlier strip
-    was bad, and the slip then always ends with the melt.
+    cleanly. The bowl is *in doubt* just when the latest melt that you could judge in its record was
+    bad, and the slip then always ends with the melt.
     - *Proved:* a clean melt, or another bad taste, is judged as if there were no doubt.
     - *Proved:* the same bad taste is stamped "No", without the advice to taste a fresh strip.
       *Tested:* that the headline drops its advice too, and says which strip tasted the same.
@@ -149,23 +141,22 @@ That the page shows what those functions decide, and in the right words, is only
       same causes whatever the record holds, and the causes that stand go by the ticks alone (rule 2).
 14. **A bad taste can't be lost by changing an earlier answer.** *Proved:* that slip too always ends
     with the melt. Until you answer it again, the cleared taste goes into the record as that strip's
-    melt. *Tested:* that one strip never confirms itself.
+    melt. Any new answer to the melt replaces it, even "Can't tell", and the strip may then pass.
+    *Tested:* that tasting it again on the same strip doesn't count as a second strip's taste.
 15. **"Remove" takes out only the line that you named.** *Proved:* the page removes a line only after
     "Remove it" on a question that gives its number. One line with that number and those words goes,
     or none if it has already gone, and the rest keep their numbers, words and order. This slip keeps
     its number, its ticks and the causes that stand in its margin. *Tested:* that each button names
     its own line, that the line stays gone after a reload, that tried remedies and any doubt go by the
     lines that are left, and that no other line goes when a second tab changes the record meanwhile.
-    - **A removal never ends a doubt** (rule 13). *Proved:* a removal is refused just when it would,
-      which is only ever so of a line that tasted wrong. Short of a lost record (rule 11), a doubt
+    - **A removal never ends a doubt** (rule 13). *Proved:* a removal is refused just when it would
+      end one, so only a line that tasted wrong is ever refused. Unless the record is lost, a doubt
       ends only when a clean melt goes into the record, or you start a new bowl. *Tested:* that the
-      line's "Remove" then says why it has to stay.
+      line's "Remove" says why it has to stay.
     - Removing a clean melt can bring a doubt back. A slip that had ended without the melt then asks
-      for it, and its standing causes aren't ringed until it has ended again. The asking is *tested*.
+      for it (*tested*). Its strip counts as tasted, and the margin's rings go until it ends again.
     - With no lines left, "This bowl" is hidden, unless it has a lost record to report. That's
       *tested*, and so is that the buttons aren't printed.
-    - **Where this stops:** a removal that the browser refused to save is undone by a reload, and the
-      page says that it couldn't be saved.
 
 These proofs take the key's table as given. *Proved* of the table: every cause can show some sign at
 each check, none hides behind another, and the melt tastes wrong just for the ruinous ones. Its 330
@@ -177,6 +168,21 @@ the remedies, temperatures, drawings and layout.
 
 The key itself is common kitchen knowledge, and hasn't been tried against real strips. It assumes one
 fault at a time. If your chocolate's packet gives other temperatures, go by those.
+
+### When the slip can't be kept
+
+Rules 1 and 11 to 15 depend on what the browser saves, and have these limits.
+
+- **A slip that's unreadable or erased** loses its record, and so any doubt. Its notice says that the
+  record is gone, and so does "This bowl" until you start a new bowl. There's no notice if it was erased
+  while the page was closed. A slip that's been edited by hand is believed if it passes rule 1's checks.
+- **If the browser refuses to save,** the page says so, and a reload undoes the unsaved ticks, strips
+  and removals. If your strip is spoiled, or an unsaved one left the bowl in doubt, the page adds
+  `#spoiled-` and that strip's number to its address. A reload then keeps the last saved ticks, asks
+  from memory, and warns that a bad taste may be missing. Other tabs know nothing of this.
+- **After a refused save, use only one tab.** If another tab saves, the first stops following it, and
+  may ask you to inspect a broken strip, or pass a bowl that tasted wrong. If the other tab starts a
+  fresh strip, a reload can also miss the notice above. These are the two bugs in REVIEWS.md.
 
 ## Where the brief was silent
 
