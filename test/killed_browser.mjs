@@ -154,7 +154,7 @@ class Browser {
     return reply.result
   }
 
-  async open(url = `http://127.0.0.1:${process.env.PORT}/`) {
+  async open(url = `http://127.0.0.1:${server.address().port}/`) {
     const { targetId } = await this.send("Target.createTarget", { url: "about:blank" })
     const { sessionId } = await this.send("Target.attachToTarget", { targetId, flatten: true })
     const tab = new Tab((method, params) => this.send(method, params, sessionId))
@@ -182,13 +182,14 @@ async function within(time, isDone) {
 }
 
 const types = { ".html": "text/html", ".js": "text/javascript", ".css": "text/css" }
-http.createServer((request, response) => {
+const server = http.createServer((request, response) => {
   const file = request.url === "/" ? "index.html" : request.url
   fs.readFile(path.join(process.env.SITE, file), (error, bytes) => {
     response.writeHead(error ? 404 : 200, { "content-type": types[path.extname(file)] ?? "" })
     response.end(bytes)
   })
-}).listen(process.env.PORT, "127.0.0.1")
+}).listen(0, "127.0.0.1")
+await once(server, "listening")
 
 const results = await Promise.all(Object.entries(cases).map(async ([title, steps]) => {
   const browser = new Browser()

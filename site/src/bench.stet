@@ -7,9 +7,16 @@ import ./chocolate { Chocolate }
 import ./evidence { Answer, standing }
 import ./unsaved_wear
 
+const key = "test-strip-key"
+
+// Older pages saved in :local, where a killed browser can lose a minute of changes. Their slip
+// stands in until this page has saved one.
+var older_slip = Storage.get(:local, key).map(text => restore(text)) else Bench {}
+
 live saved = storage.slot(
-  "test-strip-key",
-  Bench {},
+  key,
+  @older_slip,
+  area: :unsent,
   from_text: read_saved,
   on.outside_change: check_for_loss(),
 )
@@ -56,6 +63,11 @@ fn check_for_loss() {
 // Every change goes through here, as the claims in app.stet require.
 fn save(change: Change) {
   @saved.change(bench => bench.apply(change))
+  if not @saved.has_failed {
+    _ = Storage.set(:local, key, none)
+    @older_slip = Bench {}
+  }
+
   if @saved.has_failed and @slip.wear() != :intact {
     unsaved_wear.mark(@strip_number)
   } else if not has_unsaved_doubt() {

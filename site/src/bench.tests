@@ -48,8 +48,8 @@ test "backing out of a fresh strip keeps the slip" {
 test "a fresh strip can be started whatever number was saved" {
   tab = open_tab("/")
   pass_over(tab, 1)
-  text = tab.stored(:local, "test-strip-key") else panic("nothing was saved")
-  tab.store(:local, "test-strip-key", text.replace(":1,", ":{Int.max_value()},"))
+  text = tab.stored(:unsent, "test-strip-key") else panic("nothing was saved")
+  tab.store(:unsent, "test-strip-key", text.replace(":1,", ":{Int.max_value()},"))
   expect tab.texts(css(".serial")) == ["No. {Int.max_value()}"]
   tab.click("New strip")
   tab.click("I've dipped it")
@@ -74,7 +74,7 @@ type Damage =
   | empty
 
 fn damage_saved_text(tab: BrowserTab, damage: Damage) {
-  text = tab.stored(:local, "test-strip-key") else panic("nothing was saved")
+  text = tab.stored(:unsent, "test-strip-key") else panic("nothing was saved")
   damaged: Text = match damage {
     :mended => text.replace("broken", "intact")
     :out_of_order => text.replace("shine", "place")
@@ -85,7 +85,7 @@ fn damage_saved_text(tab: BrowserTab, damage: Damage) {
     :empty => ""
   }
 
-  tab.store(:local, "test-strip-key", damaged)
+  tab.store(:unsent, "test-strip-key", damaged)
 }
 
 test "a saved slip that can't be read or believed is asked again from memory, and says why" {
@@ -121,7 +121,7 @@ test "a lost slip's strip can't be inspected until she has dipped another" {
 test "a slip that's erased while the page is open doesn't mend the strip" {
   tab = open_tab("/")
   pass_over_to(tab, :snap)
-  tab.store(:local, "test-strip-key", none, is_heard: each(true, false))
+  tab.store(:unsent, "test-strip-key", none, is_heard: each(true, false))
   change_to(tab, "Fridge or damp air")
   if each(true, false) { tab.reload() }
   expect asked(tab) == ["How did the coat lie?", from_memory] and tab.count(css(".lost-slip")) == 1
@@ -138,9 +138,9 @@ test "a saved slip that now has a further check to ask is kept, and that check w
   tab = open_tab("/")
   answer(tab, ["On a cool bench"])
   pass_over_to(tab, :rub)
-  text = tab.stored(:local, "test-strip-key") else panic("nothing was saved")
+  text = tab.stored(:unsent, "test-strip-key") else panic("nothing was saved")
   expect text.contains(`"wear":"rubbed"`)
-  tab.store(:local, "test-strip-key", text.replace("rubbed", "intact"))
+  tab.store(:unsent, "test-strip-key", text.replace("rubbed", "intact"))
   tab.reload()
   expect ticked(tab).size == 6 and asked(tab).first() == "How does it feel when rubbed?"
   change_to(tab, "Thin and level")
@@ -181,6 +181,37 @@ test "a setting time that was saved after Can't tell is kept, and still counts" 
   expect tab.texts(css("#finding h3, .stamp strong")) == ["Over-crystallised", "Yes"]
   expect tab.texts(css("#cause-under_seeded small")) == ["No. 2: On time"]
   expect tab.count(css(".caution")) == 1
+}
+
+// A tab of this page, where an older page has saved a burnt strip and a broken one in :local.
+fn open_after_older_page() -> BrowserTab {
+  elsewhere = open_tab("/", browser: "other")
+  elsewhere.click("White")
+  answer(elsewhere, acrid)
+  dip(elsewhere)
+  answer(elsewhere, flawless[..7])
+  tab = open_tab("/")
+  tab.store(:local, "test-strip-key", elsewhere.stored(:unsent, "test-strip-key"))
+  tab.set_storage_full(each(true, false))
+  tab.reload()
+  expect tab.screen() == elsewhere.screen()
+  tab.set_storage_full(false)
+  tab
+}
+
+test "a slip that an older page saved opens as it was, even with no room, and carries on" {
+  tab = open_after_older_page()
+  answer(tab, ["Sharp snap"])
+  tab.reload()
+  expect ticked(tab).size == 8 and record(tab).size == 1 and tab.is_checked("White")
+}
+
+test "an older page's slip doesn't come back when the one that followed it is erased" {
+  tab = open_after_older_page()
+  dip(tab)
+  tab.store(:unsent, "test-strip-key", none)
+  expect ticked(tab).is_empty() and tab.has_text(css(".lost-slip"), "This bowl's record is gone")
+  expect tab.stored(:local, "test-strip-key") is none
 }
 
 test "the slip still works when nothing can be saved" {
@@ -232,11 +263,11 @@ test "unsaved wear isn't put on a fresh strip that another tab starts" {
 test "unsaved wear outlasts a save that this tab didn't hear of" {
   tab = open_tab("/")
   pass_over_to(tab, :shine)
-  text = tab.stored(:local, "test-strip-key") else panic("nothing was saved")
+  text = tab.stored(:unsent, "test-strip-key") else panic("nothing was saved")
   tab.set_storage_full(true)
   pass_over_to(tab, :snap)
   tab.set_storage_full(false)
-  tab.store(:local, "test-strip-key", text.replace("dark", "milk"), is_heard: false)
+  tab.store(:unsent, "test-strip-key", text.replace("dark", "milk"), is_heard: false)
   change_to(tab, "Thin and level")
   expect asked(tab) == ["How did it take the light?", from_memory]
 }
@@ -255,7 +286,7 @@ test "a slip that's unreadable or erased loses its record and its doubt, and say
   tab = open_tab("/")
   answer(tab, acrid)
   dip(tab)
-  tab.store(:local, "test-strip-key", each(some("garbled"), none), is_heard: each(true, false))
+  tab.store(:unsent, "test-strip-key", each(some("garbled"), none), is_heard: each(true, false))
   answer(tab, flawless)
   tab.reload()
   expect record(tab).is_empty() and tab.is_visible("Passed")
@@ -266,7 +297,7 @@ test "a slip that's unreadable or erased loses its record and its doubt, and say
 test "a record that has been lost says so until she starts a new bowl" {
   tab = open_tab("/")
   answer(tab, acrid)
-  tab.store(:local, "test-strip-key", none, is_heard: false)
+  tab.store(:unsent, "test-strip-key", none, is_heard: false)
   dip(tab)
   expect tab.has_text(css("#this-bowl"), "The earlier record is gone")
   dip(tab, after: "This is a new bowl")
@@ -351,8 +382,8 @@ fn act(tab: BrowserTab, deed: Deed, pick: Int) {
       tab.click("New strip")
       tab.click(if deed == :dip { "I've dipped it" } else { "Keep this slip" })
     }
-    :garble => tab.store(:local, "test-strip-key", "garbled")
-    :erase => tab.store(:local, "test-strip-key", none)
+    :garble => tab.store(:unsent, "test-strip-key", "garbled")
+    :erase => tab.store(:unsent, "test-strip-key", none)
   }
 }
 
@@ -377,7 +408,7 @@ test "whatever she does in two tabs, she's never told to inspect a spoiled strip
     deed = draw_deed(edit rng)
     pick = rng.below(100)
     is_lost =
-      deed == :garble or (deed == :erase and first.stored(:local, "test-strip-key") is not none)
+      deed == :garble or (deed == :erase and first.stored(:unsent, "test-strip-key") is not none)
     act(if rng.below(2) == 0 { first } else { second }, deed, pick)
     if deed == :dip { is_spoiled = false }
     if is_lost or asks_to_spoil(first) { is_spoiled = true }

@@ -109,7 +109,7 @@ test "a removal keeps what another tab saved, even if this one hasn't heard of i
   answer(elsewhere, ["On a cool bench"])
   tab = open_after(3)
   tab.click("Remove strip 2")
-  tab.store(:local, "test-strip-key", elsewhere.stored(:local, "test-strip-key"), is_heard: false)
+  tab.store(:unsent, "test-strip-key", elsewhere.stored(:unsent, "test-strip-key"), is_heard: false)
   tab.click("Remove it")
   expect strips(tab) == ["Strip 3", "Strip 4"] and ticked(tab) == ["On a cool bench"]
 }
@@ -119,7 +119,7 @@ test "a question about a line that was lost doesn't remove a later one just like
   (first, second) = (open_after(1), open_tab("/"))
   lines = record(first)
   first.click("Remove strip 1")
-  second.store(:local, "test-strip-key", none)
+  second.store(:unsent, "test-strip-key", none)
   dip(second)
   expect record(first) == lines
   first.click("Remove it")
@@ -144,7 +144,7 @@ test "two tabs can't end a doubt between them" {
 
 test "with no lines left, This bowl still reports a lost record" {
   tab = open_after(1)
-  tab.store(:local, "test-strip-key", "garbled")
+  tab.store(:unsent, "test-strip-key", "garbled")
   dip(tab)
   remove(tab, 1)
   tab.reload()
