@@ -2,13 +2,11 @@ import json
 import random
 import test_tabs { BrowserTab, css, open_tab, wait }
 import ./helpers {
-  acrid, answer, asked, change_to, dip, flawless, record, pass_over, pass_over_all, pass_over_to,
-  remove, streaky, ticked,
+  acrid, answer, asked, asks_to_inspect, asks_to_spoil, change_to, dip, flawless, from_memory,
+  record, pass_over, pass_over_all, pass_over_to, remove, streaky, ticked,
 }
 
 with test_tabs
-
-const from_memory = "From memory only: the strip is past this check."
 
 test "a reload keeps the answers, the chocolate, and the fact that the strip is broken" {
   tab = open_tab("/")
@@ -385,18 +383,6 @@ fn act(tab: BrowserTab, deed: Deed, pick: Int) {
     :garble => tab.store(:unsent, "test-strip-key", "garbled")
     :erase => tab.store(:unsent, "test-strip-key", none)
   }
-}
-
-fn says_any(tab: BrowserTab, phrases: [Str]) -> Bool {
-  tab.texts(css(".method")).any(method => phrases.any(phrase => method.contains(phrase)))
-}
-
-fn asks_to_spoil(tab: BrowserTab) -> Bool {
-  says_any(tab, ["Rub the top", "break it", "on your tongue"])
-}
-
-fn asks_to_inspect(tab: BrowserTab) -> Bool {
-  says_any(tab, ["Leave it", "Count from", "Lift it", "Tilt it", "Look closely", "Rest a dry"])
 }
 
 // This goes only by the words that she's shown, and knows nothing of how wear is kept.

@@ -29,6 +29,20 @@ pub fn ticked(tab: BrowserTab) -> List<Text> { tab.texts(css(".check [aria-press
 // The question that's being asked, and then its instruction.
 pub fn asked(tab: BrowserTab) -> List<Text> { tab.texts(css(".asking hgroup > *")) }
 
+pub const from_memory = "From memory only: the strip is past this check."
+
+fn says_any(tab: BrowserTab, phrases: [Str]) -> Bool {
+  tab.texts(css(".method")).any(method => phrases.any(phrase => method.contains(phrase)))
+}
+
+pub fn asks_to_spoil(tab: BrowserTab) -> Bool {
+  says_any(tab, ["Rub the top", "break it", "on your tongue"])
+}
+
+pub fn asks_to_inspect(tab: BrowserTab) -> Bool {
+  says_any(tab, ["Leave it", "Count from", "Lift it", "Tilt it", "Look closely", "Rest a dry"])
+}
+
 // The headline, and then the stamp's answer to "Temper again?"
 pub fn verdict(tab: BrowserTab) -> List<Text> { tab.texts(css("#finding h3, .stamp strong")) }
 
