@@ -1,7 +1,8 @@
+import random
 import test_tabs { BrowserTab, css, open_tab }
 import ./helpers {
-  acrid, answer, asked, asks_to_inspect, change_to, dip, flawless, from_memory, pass_over_to,
-  record, ticked,
+  acrid, answer, asked, asks_to_inspect, asks_to_spoil, change_to, dip, flawless, from_memory,
+  pass_over, pass_over_to, record, ticked,
 }
 
 with test_tabs
@@ -91,4 +92,49 @@ test "a tab that can't save still goes by a bad taste that it didn't hear of" {
   tab.click("Milk")
   answer(tab, flawless)
   expect asked(tab).first() == "How does it melt?" and record(tab) == record(elsewhere)
+}
+
+// What a tab has done since it last agreed with what's saved. A strip is known by the step at which
+// it was dipped, since two can have the same number.
+data Notes { strip: Int = -1, spoiled: List<Int> = [] }
+
+type Deed = tick | spoil | dip | choose | reload
+
+// Every deed but a reload changes the slip.
+fn act(tab: BrowserTab, deed: Deed) {
+  match deed {
+    :dip => dip(tab)
+    :reload => tab.reload()
+    :tick if not asked(tab).is_empty() => pass_over(tab, 1)
+    :spoil if ticked(tab).size < 5 => pass_over_to(tab, :rub)
+    else => tab.click(if tab.is_checked("White") { "Dark" } else { "White" })
+  }
+}
+
+fn slip_in(tab: BrowserTab) -> List<Text> {
+  tab.texts(css(".serial, .hold, .lost-slip, .method, [aria-pressed=true] b, #this-bowl td"))
+}
+
+// This goes only by the words that she's shown, and by whether there was room.
+test "whichever saves are refused in two tabs, each save reaches both, and mends no strip" {
+  set_time_limit(120s)
+  tabs = [open_tab("/"), open_tab("/")]
+  var rng = random.new(each(1, 2, 3, 4)), notes = [Notes {}, Notes {}], saved = Notes {}
+  for step in 0..30 {
+    (acting, is_full) = (rng.below(2), rng.below(3) > 0)
+    (tab, other) = (tabs[acting], tabs[1 - acting])
+    deed = Deed.all[rng.below(Deed.all.size)]
+    tab.set_storage_full(is_full)
+    act(tab, deed)
+    if deed == :dip { notes[acting].strip = step }
+    if deed == :reload { notes[acting] = saved }
+    if asks_to_spoil(tab) { notes[acting].spoiled.push(notes[acting].strip) }
+    if is_full or deed == :reload { continue }
+
+    saved = Notes { strip: notes[acting].strip, spoiled: notes[0].spoiled + notes[1].spoiled }
+    notes = [saved, saved]
+    expect slip_in(other) == slip_in(tab) and not says_unsaved(tab)
+    if saved.spoiled.has(saved.strip) { expect not asks_to_inspect(tab) }
+    if deed == :dip { expect asks_to_inspect(tab) }
+  }
 }
