@@ -11,15 +11,15 @@ const key = "test-strip-key"
 
 // Older pages saved in :local, where a killed browser can lose a minute of changes. Their slip
 // stands in until this page has saved one.
-var older_slip = Storage.get(:local, key).map(text => restore(text)) else Bench {}
+fn saved_text() -> Text? { Storage.get(:unsent, key) else Storage.get(:local, key) }
 
-live saved = storage.slot(
-  key,
-  @older_slip,
-  area: :unsent,
-  from_text: read_saved,
-  on.outside_change: check_for_loss(),
-)
+// What was saved when this tab last looked. Once a save has been refused, the slot ignores other
+// tabs, so their saves are found by comparing with this.
+var known_text = saved_text()
+live last_saved = @known_text.map(text => restore(text)) else Bench {}
+
+live saved = storage.slot(key, @last_saved, area: :unsent, from_text: read_saved)
+live other_tabs = storage.watch(key, on.outside_change: save(none))
 
 // This is never none, since the slot would then give a blank slip for a whole strip.
 fn read_saved(text: Str) -> Bench? { restore(text) }
@@ -53,19 +53,36 @@ task recall_unsaved_wear {
   if unsaved_wear.covers(@strip_number) { save(:lose_track(is_erased: false)) }
 }
 
-// Erasing the slip doesn't mend the strip, and nor does a save by a tab that never heard of its
-// wear.
-fn check_for_loss() {
-  is_erased = @saved.found is none
-  if is_erased or unsaved_wear.covers(@strip_number) { save(:lose_track(is_erased)) }
-}
+// Makes any change to the newest saved slip. If that isn't the one that this tab knew, its own
+// unsaved work is dropped. Every write goes through here, as the claims in app.stet require.
+fn save(change: Change?) {
+  is_overtaken = saved_text() != @known_text
+  if change is none and not is_overtaken { return }
 
-// Every change goes through here, as the claims in app.stet require.
-fn save(change: Change) {
-  @saved.change(bench => bench.apply(change))
+  @known_text = saved_text()
+  @saved.read_again()
+  var bench = copy (if is_overtaken { @last_saved } else { @saved.value })
+  wear_before = bench.slip.wear()
+
+  // Erasing the slip doesn't mend the strip, and nor does a save by a tab that never heard of its
+  // wear.
+  if is_overtaken and @known_text is none { bench.apply(:lose_track(is_erased: true)) }
+  if change is some(made) { bench.apply(made) }
+  if is_overtaken and unsaved_wear.may_have_spoiled(bench.strip_number) {
+    bench.apply(:lose_track(is_erased: false))
+  }
+
+  // If this tab only follows another, a write could undo that one's next change.
+  if bench != @saved.value or @saved.has_failed {
+    @saved.set(bench)
+    if not @saved.has_failed { _ = Storage.set(:local, key, none) }
+  }
+
+  @known_text = saved_text()
   if not @saved.has_failed {
-    _ = Storage.set(:local, key, none)
-    @older_slip = Bench {}
+    unsaved_wear.forget()
+  } else if bench.slip.wear().rank > wear_before.rank {
+    unsaved_wear.remember(@last_saved.strip_number)
   }
 
   if @saved.has_failed and @slip.wear() != :intact {

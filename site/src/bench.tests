@@ -212,6 +212,23 @@ test "an older page's slip doesn't come back when the one that followed it is er
   expect tab.stored(:local, "test-strip-key") is none
 }
 
+test "a tab follows an older page that's still open, until it saves a slip of its own" {
+  tab = open_after_older_page()
+  text = tab.stored(:local, "test-strip-key") else panic("nothing was saved")
+  tab.store(:local, "test-strip-key", text.replace("white", "milk"))
+  expect tab.is_checked("Milk") and tab.stored(:unsent, "test-strip-key") is none
+}
+
+test "a lost slip that's erased again is still lost after a reload" {
+  tab = open_tab("/")
+  pass_over(tab, 1)
+  for _ in 0..2 {
+    tab.store(:unsent, "test-strip-key", none)
+    tab.reload()
+    expect tab.count(css(".lost-slip")) == 1
+  }
+}
+
 test "the slip still works when nothing can be saved" {
   tab = open_tab("/")
   tab.set_storage_full(true)
