@@ -2,7 +2,7 @@ import random
 import test_tabs { BrowserTab, css, open_tab }
 import ./helpers {
   acrid, answer, asked, asks_to_inspect, asks_to_spoil, change_to, dip, flawless, from_memory,
-  pass_over, pass_over_to, record, ticked,
+  pass_over, pass_over_to, record, streaky, ticked,
 }
 
 with test_tabs
@@ -92,6 +92,73 @@ test "a tab that can't save still goes by a bad taste that it didn't hear of" {
   tab.click("Milk")
   answer(tab, flawless)
   expect asked(tab).first() == "How does it melt?" and record(tab) == record(elsewhere)
+}
+
+fn warns_of_taste(tab: BrowserTab) -> Bool {
+  tab.has_text(css(".lost-slip"), "may be missing its latest strips, and any bad taste in them")
+}
+
+test "a bad taste that's dropped for another tab's fresh strip is reported until she dips" {
+  first = open_with_unsaved(acrid)
+  if each(true, false) { dip(first) }
+  dip(open_beside(first))
+  expect warns_of_taste(first) and record(first) == ["Strip 1 | Not finished | — | — | Nothing"]
+  first.reload()
+  expect warns_of_taste(first)
+  dip(first)
+  expect not warns_of_taste(first) and asks_to_inspect(first)
+  first.reload()
+  expect not warns_of_taste(first)
+}
+
+test "the notice goes when she dips in the other tab, too" {
+  first = open_with_unsaved(acrid)
+  second = open_beside(first)
+  dip(second)
+  expect warns_of_taste(second)
+  dip(second)
+  expect not warns_of_taste(first) and not warns_of_taste(second)
+}
+
+test "a dropped bad taste is reported even if a clean melt had followed it" {
+  tab = open_with_unsaved(acrid)
+  dip(tab)
+  answer(tab, streaky)
+  dip(tab)
+  tab.reload()
+  expect warns_of_taste(tab)
+}
+
+// The tab only learns of the other's strip when she next uses it, and may still have no room.
+test "a bad taste that's dropped for a save that the tab didn't hear of is reported too" {
+  elsewhere = open_tab("/", browser: "other")
+  dip(elsewhere)
+  tab = open_with_unsaved(acrid)
+  tab.set_storage_full(false)
+  tab.store(:unsent, "test-strip-key", elsewhere.stored(:unsent, "test-strip-key"), is_heard: false)
+  tab.set_storage_full(each(true, false))
+  if each(true, false) { dip(tab) } else { tab.reload() }
+  expect warns_of_taste(tab)
+  tab.reload()
+  expect warns_of_taste(tab)
+  dip(tab)
+  expect not warns_of_taste(tab) and tab.address() == "/"
+}
+
+// That's how a slip comes back after a killed browser, just after the notice was first saved.
+test "the notice outlasts a save that never heard of it" {
+  elsewhere = open_tab("/", browser: "other")
+  dip(elsewhere)
+  newer = elsewhere.stored(:unsent, "test-strip-key")
+  tab = open_tab("/")
+  tab.store(:unsent, "test-strip-key", newer)
+  tab.set_storage_full(true)
+  answer(tab, acrid)
+  tab.set_storage_full(false)
+  tab.store(:unsent, "test-strip-key", none, is_heard: false)
+  tab.reload()
+  tab.store(:unsent, "test-strip-key", newer)
+  expect tab.texts(css(".serial")) == ["No. 0002"] and warns_of_taste(tab)
 }
 
 // What a tab has done since it last agreed with what's saved. A strip is known by the step at which
