@@ -95,7 +95,7 @@ test "a tab that can't save still goes by a bad taste that it didn't hear of" {
 }
 
 fn warns_of_taste(tab: BrowserTab) -> Bool {
-  tab.has_text(css(".lost-slip"), "may be missing its latest strips, and any bad taste in them")
+  tab.count(css(".lost-slip"), showing: "may be missing its latest strips, and any bad taste") == 1
 }
 
 test "a bad taste that's dropped for another tab's fresh strip is reported until she dips" {
@@ -165,7 +165,7 @@ test "the notice outlasts a save that never heard of it" {
 // it was dipped, since two can have the same number.
 data Notes { strip: Int = -1, spoiled: List<Int> = [] }
 
-type Deed = tick | spoil | dip | choose | reload
+type Deed = tick | spoil | burn | dip | choose | reload
 
 // Every deed but a reload changes the slip.
 fn act(tab: BrowserTab, deed: Deed) {
@@ -174,6 +174,10 @@ fn act(tab: BrowserTab, deed: Deed) {
     :reload => tab.reload()
     :tick if not asked(tab).is_empty() => pass_over(tab, 1)
     :spoil if ticked(tab).size < 5 => pass_over_to(tab, :rub)
+    :burn if not asked(tab).is_empty() => {
+      pass_over_to(tab, :melt)
+      answer(tab, ["Burnt"])
+    }
     else => tab.click(if tab.is_checked("White") { "Dark" } else { "White" })
   }
 }
@@ -190,7 +194,7 @@ test "whichever saves are refused in two tabs, each save reaches both, and mends
   for step in 0..30 {
     (acting, is_full) = (rng.below(2), rng.below(3) > 0)
     (tab, other) = (tabs[acting], tabs[1 - acting])
-    deed = Deed.all[rng.below(Deed.all.size)]
+    deed = [Deed.tick, :spoil, :dip, :choose, :reload][rng.below(5)]
     tab.set_storage_full(is_full)
     act(tab, deed)
     if deed == :dip { notes[acting].strip = step }
@@ -203,5 +207,46 @@ test "whichever saves are refused in two tabs, each save reaches both, and mends
     expect slip_in(other) == slip_in(tab) and not says_unsaved(tab)
     if saved.spoiled.has(saved.strip) { expect not asks_to_inspect(tab) }
     if deed == :dip { expect asks_to_inspect(tab) }
+  }
+}
+
+// A tab's latest bad taste: saved or past, not yet saved, or dropped since its last fresh strip.
+type Taste = settled | unsaved | dropped
+
+test "however a tab drops an unsaved bad taste, it says so until she starts a fresh strip" {
+  set_time_limit(120s)
+  tabs = [open_tab("/"), open_tab("/")]
+  var rng = random.new(each(1, 2, 3, 4)), tastes = [Taste.settled, :settled]
+  var has_unsaved_dip = [false, false]
+  for _ in 0..30 {
+    (acting, is_full) = (rng.below(2), rng.below(3) > 0)
+    (tab, other) = (tabs[acting], 1 - acting)
+    deed = [Deed.burn, :burn, :dip, :dip, :choose, :reload][rng.below(6)]
+    (stored, ticks) = (tab.stored(:unsent, "test-strip-key"), ticked(tab))
+    tab.set_storage_full(is_full)
+    act(tab, deed)
+    has_saved = tab.stored(:unsent, "test-strip-key") != stored
+    tastes[acting] = match (tastes[acting], deed) {
+      (_, :burn) if is_full and ticked(tab) != ticks => :unsaved
+      (:unsaved, :reload) => :dropped
+      (:unsaved, _) if has_saved => :settled
+      (:dropped, :dip) => :settled
+      (taste, _) => taste
+    }
+
+    if deed is :dip | :reload { has_unsaved_dip[acting] = deed == :dip }
+    if has_saved {
+      if tastes[other] == :unsaved {
+        tastes[other] = :dropped
+      } else if has_unsaved_dip[acting] {
+        tastes[other] = :settled
+      }
+
+      has_unsaved_dip = [false, false]
+    }
+
+    for at in 0..2 {
+      if tastes[at] == :dropped { expect warns_of_taste(tabs[at]) }
+    }
   }
 }
