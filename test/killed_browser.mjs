@@ -71,6 +71,22 @@ const cases = {
     tab = await browser.killAndReopen(2000)
     await tab.shows({ [ticks]: acrid, ".lost-slip": [] })
   },
+
+  async "a restored tab still warns of a bad taste that it couldn't save"(browser) {
+    let tab = await browser.open()
+    await tab.dip()
+    await sleep(8000)
+    await tab.dip()
+    await tab.run(() => {
+      for (let size = 1 << 22; size > 0; size >>= 1) {
+        try { localStorage.filler = (localStorage.filler ?? "") + "x".repeat(size) } catch {}
+      }
+    })
+    await tab.answer(acrid)
+    await tab.dip()
+    tab = await browser.killAndReopen(2000, await tab.run(() => location.href))
+    await tab.shows({ ".serial": ["No. 0003"], ".condition": ["may be broken"] })
+  },
 }
 
 class Tab {

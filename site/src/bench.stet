@@ -5,7 +5,7 @@ import ./bench_record { Bench, Change, restore }
 import ./bowl { Strip, Treatment }
 import ./chocolate { Chocolate }
 import ./evidence { Answer, standing }
-import ./unsaved_wear
+import ./unsaved_work
 
 const key = "test-strip-key"
 
@@ -40,17 +40,10 @@ pub fn choose(kind: Chocolate) { save(:choose(kind)) }
 
 pub fn start_fresh_strip(done: Treatment) { save(:fresh_strip(Clock.now(), done)) }
 
-pub fn remove_line(strip: Strip) {
-  save(:remove_line(strip))
+pub fn remove_line(strip: Strip) { save(:remove_line(strip)) }
 
-  // Removing a clean melt can bring back a doubt that was never saved, which needs its mark again.
-  if @saved.has_failed and @doubt is some(doubt) and not unsaved_wear.covers(doubt.strip_number) {
-    unsaved_wear.mark(doubt.strip_number)
-  }
-}
-
-task recall_unsaved_wear {
-  if unsaved_wear.covers(@strip_number) { save(:lose_track(is_erased: false)) }
+task recall_unsaved_work {
+  if unsaved_work.is_marked(@strip_number) { save(:lose_track(is_erased: false)) }
 }
 
 // Makes any change to the newest saved slip. If that isn't the one that this tab knew, its own
@@ -64,11 +57,12 @@ fn save(change: Change?) {
   var bench = copy (if is_overtaken { @last_saved } else { @saved.value })
   wear_before = bench.slip.wear()
 
-  // Erasing the slip doesn't mend the strip, and nor does a save by a tab that never heard of its
-  // wear.
+  // Erasing the slip doesn't mend the strip.
   if is_overtaken and @known_text is none { bench.apply(:lose_track(is_erased: true)) }
   if change is some(made) { bench.apply(made) }
-  if is_overtaken and unsaved_wear.may_have_spoiled(bench.strip_number) {
+
+  // This comes after her change, since a fresh strip would end the warning before she had seen it.
+  if is_overtaken and unsaved_work.drop_for(bench.strip_number) {
     bench.apply(:lose_track(is_erased: false))
   }
 
@@ -79,20 +73,14 @@ fn save(change: Change?) {
   }
 
   @known_text = saved_text()
-  if not @saved.has_failed {
-    unsaved_wear.forget()
-  } else if bench.slip.wear().rank > wear_before.rank {
-    unsaved_wear.remember(@last_saved.strip_number)
+  if @saved.has_failed {
+    unsaved_work.note_refusal(
+      bench,
+      @last_saved.strip_number,
+      adds_wear: bench.slip.wear().rank > wear_before.rank,
+      adds_bad_taste: change is some(:tick(answer)) and answer.is_bad_taste(),
+    )
+  } else {
+    unsaved_work.note_save(bench)
   }
-
-  if @saved.has_failed and @slip.wear() != :intact {
-    unsaved_wear.mark(@strip_number)
-  } else if not has_unsaved_doubt() {
-    unsaved_wear.clear()
-  }
-}
-
-// A reload would lose the strip that tasted wrong. So its mark stays, to bring up the notice.
-fn has_unsaved_doubt() -> Bool {
-  @saved.has_failed and @doubt is some(doubt) and unsaved_wear.covers(doubt.strip_number)
 }
