@@ -20,9 +20,54 @@ test "the record lists the earlier strips, oldest first, and outlasts a reload o
   expect tab.texts(css("#this-bowl h2")) == ["This bowl"]
   expect record(tab) == [
     "Strip 1 | Too little stirring, Too little seed | Yes | Gone at once | Too little seed",
-    "Strip 2 | Nothing wrong | No need | — | Nothing",
+    "Strip 2 | Nothing wrong (passed) | No need | — | Nothing",
     "Strip 3 | Not finished | — | — | Nothing",
     "Strip 4 | Scorching | Not certain | Burnt | Nothing",
+  ]
+}
+
+test "a line with nothing wrong says whether its strip passed, on a phone and on paper too" {
+  set_time_limit(120s)
+  tab = open_tab("/")
+  tab.set_reduced_motion(true)
+  chilled = ["Fridge or damp air"] + flawless[2..] + ["Slow and creamy"]
+  for ticks in [
+    chilled,
+    flawless,
+    acrid,
+    flawless + ["Can't tell"],
+    flawless + ["Slow and creamy"],
+  ] {
+    answer(tab, ticks)
+    dip(tab)
+  }
+
+  lines: List<Text> = [
+    "Strip 1 | Nothing wrong (not passed) | No need | Slow and creamy | Nothing",
+    "Strip 2 | Nothing wrong (passed) | No need | — | Nothing",
+    "Strip 3 | Scorching | Not certain | Burnt | Nothing",
+    "Strip 4 | Nothing wrong (not passed) | Not certain | Can't tell | Nothing",
+    "Strip 5 | Nothing wrong (passed) | No need | Slow and creamy | Nothing",
+  ]
+  expect record(tab) == lines
+  tab.reload()
+  tab.resize(390, 800)
+  expect record(tab) == lines
+  for box in ["html", ".record > *"] { expect not tab.overflows_horizontally(css(box)) }
+  tab.set_printing(true)
+  expect record(tab) == lines
+}
+
+// The page saved this while both of its lines read "Nothing wrong".
+const chilled_and_flawless = `{"chocolate":"dark","slip":{"answers":[],"wear":"intact","remembered":[],"had_cleared_bad_taste":false,"record":[{"number":1,"verdict":{"causes":["in_temper"],"outlook":"no_need","has_passed":false},"melt":{"saw":"creamy"},"done_next":"nothing"},{"number":2,"verdict":{"causes":["in_temper"],"outlook":"no_need","has_passed":true},"done_next":"nothing"}]},"strip_number":3,"dipped_at":"2027-01-08T12:55:27.729Z","was_slip_lost":false,"was_record_lost":false}`
+
+test "lines that were already saved say whether their strips passed" {
+  tab = open_tab("/")
+  tab.store(:local, "test-strip-key", chilled_and_flawless)
+  tab.reload()
+  expect record(tab) == [
+    "Strip 1 | Nothing wrong (not passed) | No need | Slow and creamy | Nothing",
+    "Strip 2 | Nothing wrong (passed) | No need | — | Nothing",
   ]
 }
 
