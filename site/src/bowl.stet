@@ -44,6 +44,26 @@ pub fn verdict_of(slip: Slip) -> Verdict? {
   }
 }
 
+// What a line of the record says under "Finding".
+pub fn finding_in_record(verdict: Verdict?) -> Text {
+  said = verdict else return "Not finished"
+  said.causes.map(cause => cause.title).join(", ")
+}
+
+// Whoever reads the record may mould from the bowl without ever seeing the slip.
+pub proof fn record_says_whether_the_slip_passed(slip: Slip) {
+  require slip.asking() is none
+
+  spec words = finding_in_record(verdict_of(slip))
+  spec has_passed = caption(:in_temper, slip.answers, slip.doubt()) == "Passed"
+  claim if has_passed { words == "Nothing wrong (passed)" }
+  claim if not has_passed and conclude(slip.answers, slip.doubt()).causes == [Cause.in_temper] {
+    words == "Nothing wrong (not passed)"
+  }
+
+  claim if not has_passed { words != "Nothing wrong (passed)" }
+}
+
 // What she can say that she did after this slip.
 pub fn treatments(slip: Slip) -> List<Treatment> {
   claim result.has(:nothing) and result.has(:tempered_again) and result.has(:new_bowl)

@@ -2,7 +2,7 @@
 import fields
 import extra/data_table { Query }
 import ./bench
-import ./bowl { Strip }
+import ./bowl { Strip, finding_in_record }
 import ./remove_line { RemoveButton }
 
 // Strip numbers can roll over, so a line is known by its position.
@@ -14,8 +14,7 @@ fn line_for(position: Int, strip: Strip) -> Line {
   Line {
     position,
     strip: "Strip {strip.number}",
-    causes: strip.verdict.map(said => said.causes.map(cause => cause.title).join(", "))
-      else "Not finished",
+    causes: finding_in_record(strip.verdict),
     stamp: strip.verdict?.outlook.stamp else "—",
     melt: strip.melt?.label() else "—",
     done_next: strip.done_next.label(),
