@@ -47,6 +47,10 @@ pub fn verdict_of(slip: Slip) -> Verdict? {
 // What a line of the record says under "Finding".
 pub fn finding_in_record(verdict: Verdict?) -> Text {
   said = verdict else return "Not finished"
+  if said.causes == [Cause.in_temper] {
+    return if said.has_passed { "Nothing wrong (passed)" } else { "Nothing wrong (not passed)" }
+  }
+
   said.causes.map(cause => cause.title).join(", ")
 }
 
