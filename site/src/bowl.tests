@@ -14,6 +14,9 @@ fn advice(tab: BrowserTab) -> List<Text> {
 const easiest_first =
   "The easiest to put right comes first. Begin there, and go on only if a fresh strip is no better."
 
+const skip_tried =
+  "The easiest to put right comes first. Skip any remedy that you've already tried."
+
 const stirring = "Too little stirring"
 const seed = "Too little seed"
 
@@ -45,6 +48,40 @@ test "she's sent to each remedy in turn, and then to temper the bowl again" {
   dip(tab, after: "Tempered it again")
   answer(tab, streaky)
   expect advice(tab) == [easiest_first, stirring, seed] and record(tab).size == 3
+}
+
+test "the curve is only called a fallback while there's a remedy to try first" {
+  tab = open_stirred()
+  answer(tab, streaky)
+  expect tab.texts(css(".approach, .try-next, .curve figcaption"))
+    == ["Try next: the remedy for Too little seed", "If that fails, temper it again from the start"]
+  dip(tab, after: seed_remedy)
+  answer(tab, streaky)
+  expect tab.texts(css(".approach, .try-next, .curve figcaption"))
+    == ["Try next: temper it again from the start.", "Temper it again from the start"]
+}
+
+const limp: List<Str> = [
+  "On a cool bench", "Late", "Thin and level", "Dull all over", "One even colour",
+  "Soft or melting", "Greasy", "Bends", "Can't tell",
+]
+
+test "without Try next, she's told to skip a tried remedy, and not to begin with it" {
+  tab = open_tab("/")
+  answer(tab, limp)
+  expect advice(tab) == [easiest_first, seed, "Stray fat or oil"]
+  expect verdict(tab).last() == "Not certain"
+  dip(tab, after: seed_remedy)
+  answer(tab, limp)
+  expect advice(tab) == [skip_tried, seed, "Tried after strip 1", "Stray fat or oil"]
+  remove(tab, 1)
+  expect advice(tab) == [easiest_first, seed, "Stray fat or oil"]
+}
+
+test "a tried remedy for a cause that isn't named changes nothing" {
+  tab = open_stirred()
+  answer(tab, limp)
+  expect advice(tab) == [easiest_first, seed, "Stray fat or oil"]
 }
 
 test "a strip that passes clears the remedies that were tried" {
@@ -86,7 +123,7 @@ test "a tried cause is only marked if the stamp isn't Yes, or while Nothing wron
   pass_over(tab, 1)
   answer(tab, flawless[5..] + ["Slow and creamy"])
   expect verdict(tab).last() == "Yes"
-  expect advice(tab) == [easiest_first, "Nothing wrong", stirring, "Tried after strip 1"]
+  expect advice(tab) == [skip_tried, "Nothing wrong", stirring, "Tried after strip 1"]
 }
 
 test "a remedy that only a removed line had no longer counts as tried" {
@@ -242,7 +279,7 @@ test "another bad taste becomes the one to confirm, and the latest strip to have
   dip(tab, after: seed_remedy)
   answer(tab, streaky[..8] + ["Can't tell"])
   expect earlier_taste(tab) == [warning(3)]
-  expect advice(tab) == [easiest_first, stirring, seed, "Tried after strip 4"]
+  expect advice(tab) == [skip_tried, stirring, seed, "Tried after strip 4"]
 }
 
 test "while the doubt stays, no cause vouches for the chocolate" {
