@@ -139,6 +139,15 @@ pub fn try_next(found: Finding, record: [Strip]) -> Advice? {
   Advice.remedy(untried)
 }
 
+// How to work through several causes, when there's no "Try next".
+pub fn approach(found: Finding, record: [Strip]) -> Str {
+  claim result.contains("Begin there")
+    == every cause in found.causes { tried_after(record, cause) is none }
+  claim result.contains("Skip any remedy") != result.contains("Begin there")
+
+  "The easiest to put right comes first. Begin there, and go on only if a fresh strip is no better."
+}
+
 // An earlier strip tasted wrong, and she hasn't been able to judge a melt since.
 pub data Doubt { strip_number: Int, taste: Answer } where taste.is_bad_taste()
 

@@ -1,7 +1,7 @@
 // The foot of a finished slip.
 import icons { Icon }
 import ./bench
-import ./bowl { tried_after, try_next }
+import ./bowl { approach, tried_after, try_next }
 import ./causes { Cause }
 import ./curve { Curve }
 import ./evidence { may_be_chilled }
@@ -63,9 +63,7 @@ view Headline(found: Finding) {
     } else {
       <h3>"{found.causes.size} causes remain"</h3>
       if advice is none and found.causes.any(cause => cause.can_retemper) {
-        <p class="approach">
-          "The easiest to put right comes first. Begin there, and go on only if a fresh strip is no better."
-        </p>
+        <p class="approach">{approach(found, bench.slip.record)}</p>
       }
       <Doubts/>
     }
