@@ -145,7 +145,11 @@ pub fn approach(found: Finding, record: [Strip]) -> Str {
     == every cause in found.causes { tried_after(record, cause) is none }
   claim result.contains("Skip any remedy") != result.contains("Begin there")
 
-  "The easiest to put right comes first. Begin there, and go on only if a fresh strip is no better."
+  if found.causes.all(cause => tried_after(record, cause) is none) {
+    "The easiest to put right comes first. Begin there, and go on only if a fresh strip is no better."
+  } else {
+    "The easiest to put right comes first. Skip any remedy that you've already tried."
+  }
 }
 
 // An earlier strip tasted wrong, and she hasn't been able to judge a melt since.

@@ -1,9 +1,15 @@
 // The tempering curve, for when a quick remedy hasn't worked.
 import ./chocolate { Chocolate, Degrees }
 
-pub view Curve(chocolate: Chocolate) {
+pub view Curve(chocolate: Chocolate, is_fallback: Bool) {
   <figure class="curve">
-    <figcaption class="caption">"If that fails, temper it again from the start"</figcaption>
+    <figcaption class="caption">
+      if is_fallback {
+        "If that fails, temper it again from the start"
+      } else {
+        "Temper it again from the start"
+      }
+    </figcaption>
     <svg viewBox="0 0 600 90" preserveAspectRatio="none" aria-hidden="true">
       <path class="area" d="{line(chocolate)}V90H0z"/>
       <path class="line" d={line(chocolate)}/>

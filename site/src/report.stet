@@ -1,7 +1,7 @@
 // The foot of a finished slip.
 import icons { Icon }
 import ./bench
-import ./bowl { approach, tried_after, try_next }
+import ./bowl { Advice, approach, tried_after, try_next }
 import ./causes { Cause }
 import ./curve { Curve }
 import ./evidence { may_be_chilled }
@@ -13,11 +13,12 @@ import ./remedies
 
 pub view Report() {
   live found = conclude(bench.slip.answers, bench.doubt)
+  live advice = try_next(@found, bench.slip.record)
 
   <section id="finding" aria-label="Finding" tabindex="-1">
     <h2 class="caption band">"Finding"</h2>
     <div class="summary">
-      <Headline found={@found}/>
+      <Headline found={@found} advice={@advice}/>
       <p class="stamp outlook-{@found.outlook.name}">
         <span class="caption">"Temper again? "</span>
         <strong>{@found.outlook.stamp}</strong>
@@ -32,7 +33,9 @@ pub view Report() {
     for cause in @found.causes {
       <Remedy cause={cause} found={@found}/>
     }
-    if @found.outlook == :yes { <Curve chocolate={bench.chocolate}/> }
+    if @found.outlook == :yes {
+      <Curve chocolate={bench.chocolate} is_fallback={@advice != :temper_again}/>
+    }
     <footer>
       <FreshStripButton label="Test a fresh strip" class="primary"/>
       <button on.click={Window.print()}><Icon name={icons.printer}/>"Print this slip"</button>
@@ -40,9 +43,7 @@ pub view Report() {
   </section>
 }
 
-view Headline(found: Finding) {
-  advice = try_next(found, bench.slip.record)
-
+view Headline(found: Finding, advice: Advice?) {
   <hgroup>
     if not found.is_exact {
       <h3>"No one cause fits every answer"</h3>
