@@ -10,13 +10,14 @@ change an answer, or press **New strip** to say what you did to the bowl and sta
 lists the bowl's earlier strips at its foot, and **Remove** takes out a line that's there by mistake.
 The slip is kept in your browser, and can be printed.
 
-It's written in Stet, whose pages are experimental, and has only been tried in Chromium. There's no
-server. These need Node 22.15 or later:
+It's written in Stet, whose pages are experimental, and has only been tried in Chromium. It has no
+server of its own, and any static host will do. These need Node 22.15 or later:
 
-    stet run --watch    # serves the page
-    stet test           # runs the tests, a few of them in Chromium
-    stet prove          # proves the claims
-    stet release        # writes the site to site/dist
+    stet run --watch     # serves the page
+    stet test            # runs the tests, a few of them in Chromium
+    stet test --scripts  # also kills a real Chromium, to see what it has kept
+    stet prove           # proves the claims
+    stet release         # writes the site to site/dist
 
 ## What the owner has settled
 
@@ -32,20 +33,15 @@ server. These need Node 22.15 or later:
    that once tasted burnt can pass if its other ticks are changed to flawless.
 8. **A doubt that the browser refused to save doesn't outlast a reload.** The slip only warns that a
    bad taste may be missing (see "When the slip can't be kept").
-
-## A question for the owner
-
-**Should removing a line ever end a doubt?** The slip goes by the lines that are left, but a bowl that
-tasted wrong must never pass until a later strip has melted cleanly (rule 13). That rule is kept, so
-a line isn't removed while the bowl's doubt would go with it (rule 15). A bad taste that went into the
-record by mistake therefore costs one more tasted strip.
+9. **A removal never ends a doubt** (rule 15). One more tasted strip costs less than a spoiled batch.
+10. **A needless warning is better than a missing one** (rule 17).
 
 ## The rules, and what's proved
 
 The proofs are about the functions behind the page, and about when the page may change what's saved.
 Three things are only tested, for every rule: that those functions get the box or choice that you
 picked, that the page shows what they decide in the right words, and that the slip is kept across
-reloads and shared between tabs. Sharing fails in one case: see "When the slip can't be kept", below.
+reloads and shared between tabs (rules 16 and 17).
 
 A *bad taste* is a melt of "Oily or waxy", "Gritty" or "Burnt", and a *clean melt* is "Slow and creamy"
 or "Gone at once". The *ruinous* causes can't be tempered again: Stray fat or oil, Moisture in the bowl
@@ -59,8 +55,8 @@ and Scorching. A cause *stands* until it's ruled through. The *stamp* answers "T
    - **Only "I've dipped it" gives you a whole strip again.** *Proved:* no tick, removal or choice of
      chocolate does. The page starts a fresh strip only when a reply button sends "I've dipped it",
      and it saves in just one place. That relies on Stet's experimental model of a page. *Tested:* that
-     those buttons are in the dialog and show the words that they send, and that saving makes no
-     change of its own.
+     those buttons are in the dialog and show the words that they send, and that saving never mends
+     a strip.
    - **If a slip is lost, its strip counts as used up.** *Proved:* a saved slip that can't be read is
      replaced by one that asks everything but the melt from memory. *Checked on every read:* that the
      answers are in order, and that the strip is at least as spoiled as they imply. *Tested:*
@@ -122,11 +118,20 @@ and Scorching. A cause *stands* until it's ruled through. The *stamp* answers "T
     it. A remedy is offered just for a fault that the finding names and that doesn't ruin the
     chocolate. *Tested:* that the record is saved and printed, and that the strip numbers go on.
     The record can be lost: see "When the slip can't be kept".
+    - **The record calls a strip passed just when its slip said "Passed".** *Proved:* a line's Finding
+      is "Nothing wrong (passed)" just when its slip said that when you dipped, and "Nothing wrong (not
+      passed)" for any other finished slip that named that cause alone. *Tested:* that lines which
+      older pages saved read the same way.
 12. **A remedy that has failed is marked as tried.** *Proved:* it counts as tried until a strip goes
     into the record as "Passed" or you temper the bowl again, and its mark gives the latest strip that
     it followed. "Try next" gives the remedy for the first untried cause, or if there's none, says to
     temper again. It appears just when a finding stamped "Yes" names a tried cause and doesn't name
-    "Nothing wrong". Any other finding may still tell you to begin with a remedy that you've tried.
+    "Nothing wrong".
+    - Without "Try next", a finding with several causes says how to work through them. *Proved:* that
+      paragraph says "Begin there" just when none of them is marked as tried, and otherwise "Skip any
+      remedy that you've already tried." When it's shown is only *tested*.
+    - *Tested:* when "Try next" says to temper again, the curve is headed "Temper it again from the
+      start", without "If that fails".
 13. **A bad taste follows the bowl.** *Proved:* once the record has a strip that tasted wrong, no slip
     says "Passed" or "Use it now.", or is stamped "Yes" or "No need", until a later strip has melted
     cleanly. The bowl is *in doubt* just when the latest melt that you could judge in its record was
@@ -157,6 +162,18 @@ and Scorching. A cause *stands* until it's ruled through. The *stamp* answers "T
       for it (*tested*). Its strip counts as tasted, and the margin's rings go until it ends again.
     - With no lines left, "This bowl" is hidden, unless it has a lost record to report. That's
       *tested*, and so is that the buttons aren't printed.
+16. **What's saved outlasts a killed browser.** Within two seconds of reopening, the slip is as you left
+    it, if your last change came two seconds or more before the kill. That's only *tested*, by killing
+    Chromium, and so is that a slip which an older page saved opens as it was.
+17. **A saved slip outranks a tab's unsaved work.** When another tab saves, this one shows that slip,
+    drops its own unsaved work, and saves its next change if there's room. All of this rule is only
+    *tested*, with random runs of two tabs among the tests.
+    - If the dropped work had spoiled that strip, or an unsaved one after it, it's asked from memory.
+      A fresh strip from another tab is whole.
+    - **An unsaved bad taste is never dropped in silence,** by a reload or for another tab's slip. The
+      notice says that a bad taste may be missing, even if you had since changed that answer or tasted
+      a clean melt. It outlasts a reload, and goes with your next fresh strip. Until then, even a fresh
+      strip from another tab is asked from memory.
 
 These proofs take the key's table as given. *Proved* of the table: every cause can show some sign at
 each check, none hides behind another, and the melt tastes wrong just for the ruinous ones. Its 330
@@ -171,18 +188,37 @@ fault at a time. If your chocolate's packet gives other temperatures, go by thos
 
 ### When the slip can't be kept
 
-Rules 1 and 11 to 15 depend on what the browser saves, and have these limits.
+Rules 1 and 11 to 17 depend on what the browser saves, and have these limits.
 
 - **A slip that's unreadable or erased** loses its record, and so any doubt. Its notice says that the
   record is gone, and so does "This bowl" until you start a new bowl. There's no notice if it was erased
   while the page was closed. A slip that's been edited by hand is believed if it passes rule 1's checks.
-- **If the browser refuses to save,** the page says so, and a reload undoes the unsaved ticks, strips
-  and removals. If your strip is spoiled, or an unsaved one left the bowl in doubt, the page adds
-  `#spoiled-` and that strip's number to its address. A reload then keeps the last saved ticks, asks
-  from memory, and warns that a bad taste may be missing. Other tabs know nothing of this.
-- **After a refused save, use only one tab.** If another tab saves, the first stops following it, and
-  may ask you to inspect a broken strip, or pass a bowl that tasted wrong. If the other tab starts a
-  fresh strip, a reload can also miss the notice above. These are the two bugs in REVIEWS.md.
+- **A killed browser** can lose its last two seconds of changes. It may show an older slip for a moment
+  as it reopens, and a tick in that moment is lost. If its storage was full until shortly before the
+  kill, it can come back full, and then stays on the older slip with no notice.
+- **If the browser refuses to save,** the page says so, and a reload or another tab's save undoes the
+  unsaved ticks, strips and removals. A dropped bad taste only brings the notice, so the bowl can then
+  pass untasted. Other tabs know nothing of unsaved work.
+- **That notice depends on the tab.** It adds `#spoiled-` or `#bad-taste-` and the saved strip's number
+  to its address. If the tab is closed or killed, and the page is opened without that mark, there's no
+  notice. A reload also forgets unsaved wear once you've started a fresh strip.
+- **Two tabs that save within a few milliseconds** of each other can lose one of the changes.
+- **A tab that still has an older version of the page open** should be reloaded. Once this version has
+  saved, that tab says that its slip is lost, and what you tick there reaches no other.
+
+### Other limits
+
+The owner has left these as they are. REVIEWS.md has the ticks for each, as points 2 to 6, 8 and 9.
+
+- A bowl that tasted burnt is called good for ganache, sauce or baking if its next strip tastes oily.
+- A removal that brings a doubt back gives no warning. It can take the margin's rings away, and have a
+  whole strip asked from memory.
+- Removing a bad taste, and then the clean melt that ended its doubt, lets the bowl pass untasted.
+- If a new bowl couldn't be saved, a reload can show the last bowl's "Passed" with no notice.
+- "This is a new bowl" erases the record, even a bad taste, and the dialog doesn't say so.
+- After a strip that's started by accident, the last finding can't be brought back, and the remedy that
+  you then try can't be recorded.
+- The released page doesn't open from a file. It has to be hosted.
 
 ## Where the brief was silent
 
@@ -201,19 +237,20 @@ Rules 1 and 11 to 15 depend on what the browser saves, and have these limits.
   and Condensation don't say that the bowl may be fine.
 - If another tab withdraws a finding while its remedy is picked in the dialog, Nothing is picked.
 - If a line goes while its question is open, the question stays, and neither answer does anything.
-- A bookmark or link that ends in `#spoiled-3` has strips 1 to 3 asked from memory.
+- A bookmark or link that ends in `#spoiled-3` has strips 1 to 3 asked from memory. One that ends in
+  `#bad-taste-3` brings the notice on any strip.
 - The checks that are suggested for a fresh strip suppose that it will set on the bench.
 - If the answers rule out every cause, the slip says so, and lists what's against each that it names.
 
 ## The code
 
-It's all in site/src.
+It's all in site/src, apart from the script in test/ that kills the browser.
 
 | | |
 |-|-|
 | The knowledge | `causes`, `checks`, `signs`, `key`, `chocolate`, `wording`, `remedies` |
 | The rules | `evidence`, `slip`, `finding`, `bowl`, `bench_record` |
-| The state | `bench`, `unsaved_wear` |
+| The state | `bench`, `unsaved_work` |
 | The views | `app`, `particulars`, `questions`, `tick_box`, `margin`, `report`, `this_bowl`, `fresh_strip`, `remove_line` |
 | The drawings | `surface`, `swatch`, `specimen`, `curve` |
 
