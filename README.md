@@ -119,8 +119,8 @@ and Scorching. A cause *stands* until it's ruled through. The *stamp* answers "T
     chocolate. *Tested:* that the record is saved and printed, and that the strip numbers go on.
     The record can be lost: see "When the slip can't be kept".
     - **The record calls a strip passed just when its slip said "Passed".** *Proved:* a line's Finding
-      is "Nothing wrong (passed)" just when its slip said that when you dipped, and "Nothing wrong (not
-      passed)" for any other finished slip that named that cause alone. *Tested:* that lines which
+      is "Nothing wrong (passed)" just when its slip said "Passed" as you dipped, and "Nothing wrong
+      (not passed)" for any other finished slip that named that cause alone. *Tested:* that lines which
       older pages saved read the same way.
 12. **A remedy that has failed is marked as tried.** *Proved:* it counts as tried until a strip goes
     into the record as "Passed" or you temper the bowl again, and its mark gives the latest strip that

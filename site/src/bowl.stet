@@ -56,16 +56,14 @@ pub fn finding_in_record(verdict: Verdict?) -> Text {
 
 // Whoever reads the record may mould from the bowl without ever seeing the slip.
 pub proof fn record_says_whether_the_slip_passed(slip: Slip) {
-  require slip.asking() is none
-
   spec words = finding_in_record(verdict_of(slip))
-  spec has_passed = caption(:in_temper, slip.answers, slip.doubt()) == "Passed"
-  claim if has_passed { words == "Nothing wrong (passed)" }
-  claim if not has_passed and conclude(slip.answers, slip.doubt()).causes == [Cause.in_temper] {
+  spec is_finished = slip.asking() is none
+  spec has_passed = is_finished and caption(:in_temper, slip.answers, slip.doubt()) == "Passed"
+  spec named = conclude(slip.answers, slip.doubt()).causes
+  claim (words == "Nothing wrong (passed)") == has_passed
+  claim if is_finished and not has_passed and named == [Cause.in_temper] {
     words == "Nothing wrong (not passed)"
   }
-
-  claim if not has_passed { words != "Nothing wrong (passed)" }
 }
 
 // What she can say that she did after this slip.
