@@ -15,6 +15,22 @@ test "whatever the page saves is restored as it was" (changes: List<Change>) {
   }
 }
 
+const saved_today = `{"chocolate":"milk","slip":{"answers":[{"saw":"cool_bench"},{"saw":"very_late"},{"saw":"streaks"},{"cant_tell":"melt"}],"wear":"tasted","remembered":[{"saw":"cool_bench"},{"saw":"very_late"},{"saw":"soft"},{"saw":"greasy"},{"saw":"bends"},{"saw":"streaks"},{"cant_tell":"melt"}],"had_cleared_bad_taste":true,"record":[{"number":1,"done_next":"tempered_again"}]},"strip_number":2,"dipped_at":"1970-01-01T00:00:00.000Z","was_slip_lost":false,"was_record_lost":false}`
+
+// Pages that are already open, and any that's rolled back to, read just this form.
+test "the saved text has the names and the order that it has always had" {
+  var bench = Bench {}
+  bench.apply(:choose(:milk))
+  bench.apply(:fresh_strip(Moment.checked_from_ms(0) else panic("0 is a time"), :tempered_again))
+  for sign in [Sign.cool_bench, :very_late, :unmarked, :soft, :greasy, :bends, :burnt, :streaks] {
+    bench.apply(:tick(:saw(sign)))
+  }
+
+  expect json.encode(bench).contains(`"had_cleared_bad_taste":false`)
+  bench.apply(:tick(:cant_tell(:melt)))
+  expect json.encode(bench) == saved_today and restore(saved_today) == bench
+}
+
 // She ticks what one cause would show, except for the melt, which may be anything. She may then
 // change her first answer, and leave the slip unfinished.
 data Visit { looks_like: Cause, melt: u8, goes_back: Bool, treatment: u8 }

@@ -1,6 +1,6 @@
 import test_tabs { BrowserTab, css, open_tab }
 import ./helpers {
-  acrid, answer, asked, change_to, dip, flawless, pass_over, pass_over_all, record, remove,
+  acrid, answer, asked, change_to, damp, dip, flawless, pass_over, pass_over_all, record, remove,
   seed_remedy, stirring_remedy, streaky, ticked, verdict,
 }
 
@@ -292,6 +292,33 @@ test "while the doubt stays, no cause vouches for the chocolate" {
   }
 
   expect not tab.is_visible(css(".curve"))
+}
+
+test "Condensation only says that the bowl is probably fine once the doubt is settled" {
+  tab = open_in_doubt()
+  answer(tab, damp + ["Can't tell"])
+  meaning = "Damp settled on the strip and drew sugar to its surface."
+  expect verdict(tab) == ["Condensation", "Not certain"] and not tab.is_visible(css(".curve"))
+  expect tab.texts(css("#finding h3 + p, .prospects"))
+    == [meaning, "Not known until a strip melts cleanly."]
+  change_to(tab, "Slow and creamy")
+  expect verdict(tab) == ["Condensation", "Yes"] and tab.is_visible(css(".curve"))
+  expect tab.texts(css("#finding h3 + p, .prospects")) == [
+    "{meaning} The bowl is probably fine.",
+    "It can be tempered again, but you may not need to.",
+  ]
+}
+
+test "Room too warm only says that the bowl may be fine once the doubt is settled" {
+  tab = open_in_doubt()
+  answer(tab, ["Somewhere warm", "Thin and level", "Dull in places", "One even colour"])
+  answer(tab, ["Soft or melting", "Soft break", "Can't tell"])
+  meaning = "The strip cooled too slowly to set well."
+  expect tab.texts(css(".stamp strong, #finding h4")) == ["Not certain", "Room too warm", seed]
+  expect tab.texts(css("#finding h4 + p")).first() == meaning
+  change_to(tab, "Slow and creamy")
+  expect verdict(tab) == ["Room too warm", "Yes"]
+  expect tab.texts(css("#finding h3 + p")) == ["{meaning} The bowl itself may be fine."]
 }
 
 // A burnt strip whose taste has been cleared by a change to its marks.

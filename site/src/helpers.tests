@@ -63,6 +63,11 @@ pub const acrid: List<Str> = [
   "On a cool bench", "Very late", "One even colour", "Soft or melting", "Greasy", "Bends", "Burnt",
 ]
 
+// Only Condensation stands, and the strip is still whole.
+pub const damp: List<Str> = [
+  "Fridge or damp air", "Thin and level", "Dull all over", "White dust or dew",
+]
+
 pub const stirring_remedy = "Remedy for Too little stirring"
 pub const seed_remedy = "Remedy for Too little seed"
 

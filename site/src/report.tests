@@ -1,5 +1,5 @@
 import test_tabs { BrowserTab, css, open_tab }
-import ./helpers { answer, asked, change_to, pass_over, pass_over_all, pass_over_to, verdict }
+import ./helpers { answer, asked, change_to, damp, pass_over, pass_over_all, pass_over_to, verdict }
 
 with test_tabs
 
@@ -374,4 +374,33 @@ test "if Nothing wrong only comes nearest, the bowl only may be in temper" {
   expect tab.texts(css("article header > *"))[..3]
     == ["Nothing wrong", "The bowl may be in temper.", "Doesn't fit No. 8: Crumbles"]
   expect not vouches_for_the_bowl(tab)
+}
+
+test "a damp strip is put down to condensation, and is never rubbed or broken" {
+  tab = open_tab("/")
+  tab.click("Milk")
+  answer(tab, damp)
+  expect heading(tab) == [
+    "Likely fault",
+    "Condensation",
+    "Damp settled on the strip and drew sugar to its surface. The bowl is probably fine.",
+    fridge_caution,
+  ]
+  expect verdict(tab) == ["Condensation", "Yes"]
+  expect tab.texts(css("article li")).first()
+    == "Hold the bowl at 29–30 °C (84–86 °F), and keep this strip out of it."
+  expect tab.texts(css(".curve b")) == ["40–45 °C", "26–27 °C", "29–30 °C"]
+  expect tab.texts(css(".condition")) == ["still whole"]
+}
+
+test "a scorched bowl is written off, and she's told how gently to melt the next" {
+  tab = open_tab("/")
+  tab.click("White")
+  answer(tab, ["On a cool bench", "Late", "Lumpy", "Dull all over", "Dark specks", "Dry and hard"])
+  answer(tab, ["Smooth", "Burnt"])
+  expect verdict(tab) == ["Scorching", "No"]
+  expect tab.texts(css("article li:last-child, .prospects")) == [
+    "Start again with new chocolate, and melt it gently to 40–43 °C (104–109 °F).",
+    "It won't temper again. If it tastes burnt, throw it away.",
+  ]
 }

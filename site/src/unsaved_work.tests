@@ -161,6 +161,47 @@ test "the notice outlasts a save that never heard of it" {
   expect tab.texts(css(".serial")) == ["No. 0002"] and warns_of_taste(tab)
 }
 
+fn has_notice(tab: BrowserTab) -> Bool {
+  tab.texts(css(".lost-slip strong")) == ["The latest slip couldn't be saved or read."]
+}
+
+test "a spoiled mark concerns the strips up to its number, and a bad taste's concerns any" {
+  first = open_tab("/")
+  for _ in 0..2 { dip(first) }
+  second = open_tab("/#spoiled-2")
+  expect second.texts(css(".serial, .lost-slip, .condition")) == ["No. 0003", "still whole"]
+  third = open_tab("/#spoiled-3")
+  expect has_notice(third) and has_notice(first) and third.address() == "/"
+  expect asked(third) == ["Where did the strip set?", from_memory]
+  dip(first)
+  expect first.texts(css(".serial, .lost-slip, .condition")) == ["No. 0004", "still whole"]
+  fourth = open_tab("/#bad-taste-1")
+  expect has_notice(fourth) and fourth.texts(css(".serial")) == ["No. 0004"]
+}
+
+test "once there's room, the next change saves the unsaved work too, and its mark goes" {
+  tab = open_with_unsaved(acrid)
+  expect tab.address() == "/#bad-taste-1"
+  tab.set_storage_full(false)
+  tab.click("Milk")
+  expect tab.address() == "/"
+  tab.reload()
+  expect ticked(tab).join(", ") == acrid.join(", ")
+  expect tab.texts(css(".lost-slip, .condition")) == ["broken and tasted"]
+}
+
+test "after a new bowl that couldn't be saved, a reload shows the last bowl with no notice" {
+  tab = open_tab("/")
+  answer(tab, acrid)
+  dip(tab)
+  tab.set_storage_full(true)
+  dip(tab, after: "This is a new bowl")
+  expect tab.texts(css(".serial")) == ["No. 0003"] and record(tab).is_empty()
+  tab.reload()
+  expect tab.texts(css(".serial, .lost-slip, .condition")) == ["No. 0002", "still whole"]
+  expect record(tab) == ["Strip 1 | Scorching | Not certain | Burnt | Nothing"]
+}
+
 // What a tab has done since it last agreed with what's saved. A strip is known by the step at which
 // it was dipped, since two can have the same number.
 data Notes { strip: Int = -1, spoiled: List<Int> = [] }
