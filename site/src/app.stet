@@ -23,6 +23,7 @@ claim before Bench.apply(_, change) {
 
 claim never uses fresh_strip.reply except [fresh_strip.ReplyButton]
 claim never uses Storage.set except [bench.save]
+claim never uses bench.save except [bench.make_change, bench.follow_other_tab]
 
 // A line is only removed once she has agreed to a question that gives its number.
 claim before Bench.apply(_, change) {

@@ -50,6 +50,8 @@ pub type Change =
   | remove_line(Strip)
   | lose_track(is_erased: Bool)
 
+pub fn Change.is_bad_taste(self) -> Bool { self is :tick(answer) and answer.is_bad_taste() }
+
 pub fn Bench.apply(edit self, change: Change) {
   claim never panics
 

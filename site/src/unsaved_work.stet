@@ -1,36 +1,42 @@
-// What this tab has to warn of if it drops work that the browser wouldn't save: a spoiled strip, or
-// a bad taste. Its address is marked too, which a reload keeps even where there's no storage at
-// all.
+// The warning that a tab owes her when it drops work that the browser wouldn't save.
 //
-// A spoiled strip is put down to the strip that's saved. So one that another tab starts is fresh,
-// whatever number this tab had got to. A bad taste follows the bowl, and concerns every strip.
+// Work is dropped in two ways, and the warning is kept for each. Another tab's save leaves this one
+// running, so a var will do. A reload leaves only the address, so that gets a mark, which works
+// even where there's no storage at all.
 import router
 import ./bench_record { Bench }
 
-// Any saved strip up to this one may be more worn than its slip says.
-var last_spoiled: Int? = none
-
-// A bad taste hasn't been saved, and she hasn't yet been told that it's missing.
-var has_bad_taste = false
-
-// Whether the work that a reload has dropped calls for a warning on this strip.
-pub fn is_marked(strip_number: Int) -> Bool {
-  is_taste_marked() or (marked_strip() is some(marked) and strip_number <= marked)
+pub data Warning {
+  // Any saved strip up to this one may be more worn than its slip says. It's a saved strip's
+  // number, so one that another tab starts is fresh, whatever number this tab had got to.
+  last_suspect_strip: Int? = none,
+  // A bad taste follows the bowl, so it concerns every strip.
+  is_of_bad_taste: Bool = false,
 }
 
-// Drops the work for another tab's slip, and returns whether that calls for a warning.
-pub fn drop_for(strip_number: Int) -> Bool {
-  had_bad_taste = @has_bad_taste or is_taste_marked()
-  @has_bad_taste = false
-  had_bad_taste or (@last_spoiled is some(last) and strip_number <= last)
+pub fn Warning.concerns(self, strip_number: Int) -> Bool {
+  @is_of_bad_taste or (@last_suspect_strip is some(last) and strip_number <= last)
 }
 
+// The warning to give if another tab's slip takes this one's place.
+var owed = Warning {}
+
+// Drops the work for another tab's slip, and returns the warning that's due.
+pub fn drop() -> Warning {
+  // If a bad taste was dropped earlier and its warning couldn't be saved, only the address has it.
+  due = Warning { ..@owed, is_of_bad_taste: @owed.is_of_bad_taste or has_taste_mark() }
+  @owed.is_of_bad_taste = false
+  due
+}
+
+// The browser has refused to save this bench, and still has the slip for `saved_strip`.
 pub fn note_refusal(bench: Bench, saved_strip: Int, adds_wear: Bool, adds_bad_taste: Bool) {
-  if adds_wear { @last_spoiled = saved_strip }
-  if adds_bad_taste { @has_bad_taste = true }
+  if adds_wear { @owed.last_suspect_strip = saved_strip }
+  if adds_bad_taste { @owed.is_of_bad_taste = true }
 
-  // Once a bad taste has been dropped, its mark lasts as long as the warning does.
-  if @has_bad_taste or (is_taste_marked() and bench.was_slip_lost) {
+  // Once a bad taste has been dropped, its mark lasts as long as the warning does. A spoiled mark
+  // goes by the strip that's on show, so unlike `owed`, it ends with a fresh one.
+  if @owed.is_of_bad_taste or (has_taste_mark() and bench.was_slip_lost) {
     router.replace("#bad-taste-{saved_strip}")
   } else if bench.slip.wear() != :intact {
     router.replace("#spoiled-{saved_strip}")
@@ -39,12 +45,21 @@ pub fn note_refusal(bench: Bench, saved_strip: Int, adds_wear: Bool, adds_bad_ta
   }
 }
 
+// This bench is saved, so no work is at risk.
 pub fn note_save(bench: Bench) {
-  // A saved warning can still be undone, by the slip that comes back after a killed browser.
-  warned_strip = max(bench.strip_number, marked_strip() else bench.strip_number)
-  @last_spoiled = if bench.was_slip_lost { warned_strip } else { none }
-  @has_bad_taste = false
+  @owed = if bench.was_slip_lost { warning_to_repeat(bench.strip_number) } else { Warning {} }
   clear_mark()
+}
+
+// After a killed browser, the slip that was last saved comes back a moment late, and replaces any
+// that has just been given a warning. So that warning is still owed, as far as its mark reached.
+fn warning_to_repeat(strip_number: Int) -> Warning {
+  Warning { last_suspect_strip: max(strip_number, marked_strip() else strip_number) }
+}
+
+// The warning to give after a reload.
+pub fn warning_in_address() -> Warning {
+  Warning { last_suspect_strip: marked_strip(), is_of_bad_taste: has_taste_mark() }
 }
 
 fn clear_mark() {
@@ -54,7 +69,7 @@ fn clear_mark() {
   router.replace(Href.on_this_site(address) else "#")
 }
 
-fn is_taste_marked() -> Bool { number_after("bad-taste-") is not none }
+fn has_taste_mark() -> Bool { number_after("bad-taste-") is not none }
 
 fn marked_strip() -> Int? { number_after("bad-taste-") else number_after("spoiled-") }
 
