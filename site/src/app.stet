@@ -1,13 +1,13 @@
 import site
 import widgets/dialog
 import ./bench
-import ./bench_record { Bench }
 import ./fresh_strip { FreshStripButton, FreshStripDialog }
 import ./margin { Margin }
 import ./particulars { Particulars }
 import ./questions { Questions }
 import ./remove_line { RemovalDialogs }
 import ./report { Report }
+import ./saved_state { Bench }
 import ./specimen { Specimen }
 import ./this_bowl { ThisBowl }
 

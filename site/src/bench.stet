@@ -1,11 +1,11 @@
 // The page's state: the slip that's being filled in. It's saved, so that a reload can't forget
 // that the strip has been broken.
 import storage
-import ./bench_record { Bench, Change, restore }
 import ./bowl { Strip, Treatment }
 import ./checks { Wear }
 import ./chocolate { Chocolate }
 import ./evidence { Answer, standing }
+import ./saved_state { Bench, Change, restore }
 import ./unsaved_work
 
 const key = "test-strip-key"

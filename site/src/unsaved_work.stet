@@ -4,7 +4,7 @@
 // running, so a var will do. A reload leaves only the address, so that gets a mark, which works
 // even where there's no storage at all.
 import router
-import ./bench_record { Bench }
+import ./saved_state { Bench }
 
 pub data Warning {
   // Any saved strip up to this one may be more worn than its slip says. It's a saved strip's
