@@ -249,7 +249,7 @@ It's all in site/src, apart from the script in test/ that kills the browser.
 | | |
 |-|-|
 | The knowledge | `causes`, `checks`, `signs`, `key`, `chocolate`, `wording`, `remedies` |
-| The rules | `evidence`, `slip`, `finding`, `bowl`, `saved_state` |
+| The rules | `evidence`, `doubt`, `finding`, `record`, `advice`, `slip`, `outcome`, `saved_state` |
 | The state | `bench`, `unsaved_work` |
 | The views | `app`, `particulars`, `questions`, `tick_box`, `margin`, `report`, `this_bowl`, `fresh_strip`, `remove_line` |
 | The drawings | `surface`, `swatch`, `specimen`, `curve` |

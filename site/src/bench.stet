@@ -1,10 +1,10 @@
 // The page's state: the slip that's being filled in. It's saved, so that a reload can't forget
 // that the strip has been broken.
 import storage
-import ./bowl { Strip, Treatment }
 import ./checks { Wear }
 import ./chocolate { Chocolate }
 import ./evidence { Answer, standing }
+import ./record { Strip, Treatment }
 import ./saved_state { Bench, Change, restore }
 import ./unsaved_work
 

@@ -1,11 +1,10 @@
 // What a finished slip concludes.
-import ./bowl { Doubt }
 import ./causes { Cause }
 import ./checks { Check }
+import ./doubt { Doubt, confirms, leaves_in_doubt }
 import ./evidence { Answer, may_be_chilled, reason_to_skip, ruled_out_by, standing }
 import ./key { tells_apart }
 import ./signs { Sign }
-import ./slip { Slip }
 
 // Whether the chocolate can be tempered again.
 pub table Outlook | stamp: Str {
@@ -52,15 +51,6 @@ pub fn conclude(answers: [Answer], doubt: Doubt?) -> Finding {
   } else {
     found
   }
-}
-
-pub fn confirms(answers: [Answer], doubt: Doubt?) -> Bool {
-  doubt is some(earlier) and answers.has(earlier.taste)
-}
-
-// An earlier strip tasted wrong, and she hasn't been able to judge this one's melt.
-pub fn leaves_in_doubt(answers: [Answer], doubt: Doubt?) -> Bool {
-  doubt is not none and not answers.any(answer => answer is :saw(sign) and sign.check == :melt)
 }
 
 // What this strip shows by itself.
@@ -118,7 +108,7 @@ spec fn best_explains_last(cause: Cause, answers: [Answer]) -> Bool {
   }
 }
 
-spec fn fits_last(cause: Cause, answers: [Answer]) -> Bool {
+pub spec fn fits_last(cause: Cause, answers: [Answer]) -> Bool {
   unjudged = if answers.size > 1 and answers.last() == :cant_tell(:melt) { 1 } else { 0 }
   answers.get(answers.size - 1 - unjudged) is some(last) and not last.rules_out(cause, answers)
 }
@@ -262,20 +252,6 @@ pub spec fn is_tasted(cause: Cause, answers: [Answer]) -> Bool {
       | (:moisture, :saw(:gritty))
       | (:scorched, :saw(:burnt))
   }
-}
-
-// Once she has tasted something wrong, no other answer can bring in another cause, or any hope of
-// tempering the bowl again.
-pub proof fn bad_taste_is_never_outvoted(slip: Slip, cause: Cause) {
-  require is_tasted(cause, slip.answers)
-
-  spec found = conclude(slip.answers, slip.doubt())
-  claim every named: Cause { found.causes.has(named) == (named == cause) }
-  claim every named in found.causes { not named.can_retemper }
-  claim found.outlook is :no | :uncertain
-
-  // A slip's answers are in order, so the taste is the last of them.
-  prove every named: Cause { fits_last(named, slip.answers) == (named == cause) }
 }
 
 // Cold makes any chocolate firm. So if the strip may have been chilled, its firmness is never held

@@ -1,6 +1,7 @@
-import ./bowl { Strip }
 import ./evidence { next_check }
+import ./record { Strip }
 import ./signs { signs_of }
+import ./slip { Slip }
 
 test "a burnt taste is named alone, even when every other answer points elsewhere" {
   answers: List<Answer> = [

@@ -1,7 +1,8 @@
 import icons { Icon }
 import widgets/dialog
 import ./bench
-import ./bowl { Treatment, treatments }
+import ./outcome { treatments }
+import ./record { Treatment }
 
 const dipped = "I've dipped it"
 

@@ -68,6 +68,16 @@ pub const damp: List<Str> = [
   "Fridge or damp air", "Thin and level", "Dull all over", "White dust or dew",
 ]
 
+// Where to begin, and then each cause with any mark.
+pub fn advice(tab: BrowserTab) -> List<Text> {
+  tab.texts(css(".approach, .try-next, #finding h4, .tried"))
+}
+
+pub const skip_tried =
+  "The easiest to put right comes first. Skip any remedy that you've already tried."
+
+pub const stirring = "Too little stirring"
+pub const seed = "Too little seed"
 pub const stirring_remedy = "Remedy for Too little stirring"
 pub const seed_remedy = "Remedy for Too little seed"
 

@@ -1,10 +1,10 @@
 // What each cause means, and what to do about it. The strip may be in pieces by now, so a remedy
 // only ever asks for a fresh one.
-import ./bowl { Doubt }
 import ./causes { Cause }
 import ./chocolate { Chocolate }
+import ./doubt { Doubt, leaves_in_doubt }
 import ./evidence { Answer, may_be_chilled, standing }
-import ./finding { conclude, is_tasted, leaves_in_doubt }
+import ./finding { conclude, is_tasted }
 
 const use_it_now = "Use it now."
 

@@ -1,7 +1,7 @@
 // Taking a line out of the bowl's record.
 import widgets/dialog
 import ./bench
-import ./bowl { Strip, must_stay }
+import ./record { Strip, must_stay }
 
 // The line that she was last asked about, while it's still in the record.
 var named: Strip? = none

@@ -1,15 +1,15 @@
 // The foot of a finished slip.
 import icons { Icon }
+import ./advice { Advice, tried_after, try_next }
 import ./bench
-import ./bowl { Advice, approach, tried_after, try_next }
 import ./causes { Cause }
 import ./curve { Curve }
+import ./doubt { confirms, leaves_in_doubt }
 import ./evidence { may_be_chilled }
-import ./finding {
-  Finding, against, conclude, confirms, leaves_in_doubt, tasted_wrong, worth_another_try,
-}
+import ./finding { Finding, against, conclude, tasted_wrong, worth_another_try }
 import ./fresh_strip { FreshStripButton }
 import ./remedies
+import ./wording { approach }
 
 pub view Report() {
   live found = conclude(bench.slip.answers, bench.doubt)

@@ -1,9 +1,10 @@
 // What the page keeps between visits, and every change that can be made to it.
 import json { Json }
-import ./bowl { Strip, Treatment, must_stay, verdict_of, without }
 import ./checks { Check }
 import ./chocolate { Chocolate }
 import ./evidence { Answer, standing }
+import ./outcome { verdict_of }
+import ./record { Strip, Treatment, must_stay, without }
 import ./slip { Slip }
 
 pub data Bench {

@@ -1,7 +1,8 @@
-import ./bowl { treatments, tried_after }
+import ./advice { tried_after }
 import ./causes { Cause }
 import ./evidence { standing }
 import ./key { can_show }
+import ./outcome { treatments }
 import ./signs { Sign, signs_of }
 
 test "whatever the page saves is restored as it was" (changes: List<Change>) {

@@ -1,8 +1,9 @@
 // One inspection of one strip.
 import json { Json }
-import ./bowl { Doubt, Strip, doubt_in, must_stay, without }
 import ./checks { Check, Wear }
+import ./doubt { Doubt }
 import ./evidence { Answer, is_needed, next_check }
+import ./record { Strip, doubt_in, must_stay, without }
 
 // Changing an answer can take the slip back to an early check, but it can't mend the strip. So
 // the wear is kept apart from the answers.

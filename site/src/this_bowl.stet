@@ -2,8 +2,9 @@
 import fields
 import extra/data_table { Query }
 import ./bench
-import ./bowl { Strip, finding_in_record }
+import ./record { Strip }
 import ./remove_line { RemoveButton }
+import ./wording { finding_in_record }
 
 // Strip numbers can roll over, so a line is known by its position.
 data Line { position: Int, strip: Text, causes: Text, stamp: Text, melt: Text, done_next: Text }

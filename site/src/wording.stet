@@ -1,5 +1,11 @@
-// How each check is put to her.
+// The words for each check, for working through several causes, and for a line of the record.
+import ./advice { tried_after }
+import ./causes { Cause }
 import ./checks { Check }
+import ./finding { Finding, conclude }
+import ./outcome { verdict_of }
+import ./record { Strip, Verdict }
+import ./remedies { caption }
 import ./slip { Slip }
 
 const from_memory = "From memory only: the strip is past this check."
@@ -49,4 +55,39 @@ table question_from_memory(check: Check) -> Str {
   :rub            => "How did it feel when rubbed?"
   :snap           => "How did it break?"
   :melt           => "How did it melt?"
+}
+
+// How to work through several causes, when there's no "Try next".
+pub fn approach(found: Finding, record: [Strip]) -> Str {
+  claim result.contains("Begin there")
+    == every cause in found.causes { tried_after(record, cause) is none }
+  claim result.contains("Skip any remedy") != result.contains("Begin there")
+
+  if found.causes.all(cause => tried_after(record, cause) is none) {
+    "The easiest to put right comes first. Begin there, and go on only if a fresh strip is no better."
+  } else {
+    "The easiest to put right comes first. Skip any remedy that you've already tried."
+  }
+}
+
+// What a line of the record says under "Finding".
+pub fn finding_in_record(verdict: Verdict?) -> Text {
+  said = verdict else return "Not finished"
+  if said.causes == [Cause.in_temper] {
+    return if said.has_passed { "Nothing wrong (passed)" } else { "Nothing wrong (not passed)" }
+  }
+
+  said.causes.map(cause => cause.title).join(", ")
+}
+
+// Whoever reads the record may mould from the bowl without ever seeing the slip.
+pub proof fn record_says_whether_the_slip_passed(slip: Slip) {
+  spec words = finding_in_record(verdict_of(slip))
+  spec is_finished = slip.asking() is none
+  spec has_passed = is_finished and caption(:in_temper, slip.answers, slip.doubt()) == "Passed"
+  spec named = conclude(slip.answers, slip.doubt()).causes
+  claim (words == "Nothing wrong (passed)") == has_passed
+  claim if is_finished and not has_passed and named == [Cause.in_temper] {
+    words == "Nothing wrong (not passed)"
+  }
 }
