@@ -24,6 +24,9 @@ pub fn Answer.citation(self) -> Text { "No. {@check().number()}: {@label()}" }
 
 pub fn Answer.is_bad_taste(self) -> Bool { self is :saw(:oily | :gritty | :burnt) }
 
+// A melt that she could judge, whether it was clean or bad.
+pub fn Answer.is_judged_melt(self) -> Bool { self is :saw(sign) and sign.check == :melt }
+
 // If she doesn't know where the strip set, it may have been in the fridge.
 pub fn may_be_chilled(answers: [Answer]) -> Bool {
   claim result == any answer in answers { answer is :saw(:fridge) | :cant_tell(:place) }

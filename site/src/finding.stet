@@ -1,7 +1,7 @@
 // What a finished slip concludes.
 import ./causes { Cause }
 import ./checks { Check }
-import ./doubt { Doubt, confirms, leaves_in_doubt }
+import ./doubt { Doubt, EarlierTaste }
 import ./evidence { Answer, may_be_chilled, reason_to_skip, ruled_out_by, standing }
 import ./key { tells_apart }
 import ./signs { Sign }
@@ -15,6 +15,8 @@ pub table Outlook | stamp: Str {
 }
 
 pub data Finding {
+  // The answers that it was drawn from.
+  answers: List<Answer>,
   // Every cause that fits all the answers, or if there's none, the one that she has tasted, or else
   // those that come nearest.
   causes: List<Cause>,
@@ -22,7 +24,13 @@ pub data Finding {
   outlook: Outlook,
   // Only ruinous causes are named, but she has tasted nothing wrong, or her answers disagree.
   needs_tasting: Bool = false,
+  earlier_taste: EarlierTaste? = none,
 }
+
+// An earlier strip tasted wrong, and she hasn't been able to judge this one's melt.
+pub fn Finding.is_in_doubt(self) -> Bool { @earlier_taste is some(:unsettled(_)) }
+
+pub fn Finding.has_passed(self) -> Bool { @outlook == :no_need and not may_be_chilled(@answers) }
 
 // An earlier strip's bad taste can change how sure the finding is, but never which causes it names.
 pub fn conclude(answers: [Answer], doubt: Doubt?) -> Finding {
@@ -32,6 +40,7 @@ pub fn conclude(answers: [Answer], doubt: Doubt?) -> Finding {
     answer is :saw(:creamy | :instant | :oily | :gritty | :burnt)
   }
 
+  claim result.answers == answers
   claim result.causes == alone.causes and result.is_exact == alone.is_exact
   claim result.needs_tasting == (alone.needs_tasting and not tastes_the_same)
   claim result.outlook
@@ -43,13 +52,20 @@ pub fn conclude(answers: [Answer], doubt: Doubt?) -> Finding {
       :uncertain
     }
 
-  found = conclude_alone(answers)
-  if confirms(answers, doubt) {
-    Finding { ..found, outlook: :no, needs_tasting: false }
-  } else if leaves_in_doubt(answers, doubt) {
-    Finding { ..found, outlook: :uncertain }
-  } else {
-    found
+  claim result.is_in_doubt() == (doubt is not none and not is_judged)
+
+  // A bowl passes just when a strip that wasn't chilled has ruled out every fault, and has melted
+  // cleanly if the bowl was in doubt.
+  spec has_passed = not may_be_chilled(answers)
+    and (doubt is none or answers.has(:saw(:creamy)))
+    and every other: Cause { standing(answers).has(other) == (other == :in_temper) }
+  claim result.has_passed() == has_passed
+
+  found = Finding { ..conclude_alone(answers), earlier_taste: doubt?.after(answers) }
+  match found.earlier_taste {
+    some(:repeated(_)) => Finding { ..found, outlook: :no, needs_tasting: false }
+    some(:unsettled(_)) => Finding { ..found, outlook: :uncertain }
+    none => found
   }
 }
 
@@ -58,6 +74,7 @@ fn conclude_alone(answers: [Answer]) -> Finding {
   spec left = standing(answers)
   spec all_ruinous = not left.is_empty() and every cause in left { not cause.can_retemper }
   spec bad_taste = any answer in answers { answer is :saw(:oily | :gritty | :burnt) }
+  claim result.answers == answers
   claim result.is_exact == not left.is_empty()
   claim if result.is_exact { result.causes == left } else { result.outlook == :uncertain }
   claim if not result.is_exact {
@@ -78,13 +95,13 @@ fn conclude_alone(answers: [Answer]) -> Finding {
   if causes.is_empty() and tasted_wrong(answers) {
     // The melt is the last check, and each bad taste has just one cause.
     tasted = explaining_last(answers)
-    Finding { causes: tasted, is_exact: false, outlook: :uncertain, needs_tasting: true }
+    Finding { answers, causes: tasted, is_exact: false, outlook: :uncertain, needs_tasting: true }
   } else if causes.is_empty() {
-    Finding { causes: nearest(answers), is_exact: false, outlook: :uncertain }
+    Finding { answers, causes: nearest(answers), is_exact: false, outlook: :uncertain }
   } else if causes.all(cause => not cause.can_retemper) and not tasted_wrong(answers) {
-    Finding { causes, is_exact: true, outlook: :uncertain, needs_tasting: true }
+    Finding { answers, causes, is_exact: true, outlook: :uncertain, needs_tasting: true }
   } else {
-    Finding { outlook: outlook_for(causes), causes, is_exact: true }
+    Finding { answers, outlook: outlook_for(causes), causes, is_exact: true }
   }
 }
 

@@ -7,8 +7,13 @@ test "a burnt taste is named alone, even when every other answer points elsewher
   answers: List<Answer> = [
     :saw(:cool_bench), :saw(:very_late), :saw(:soft), :saw(:greasy), :saw(:burnt),
   ]
-  expect conclude(answers, none)
-    == Finding { causes: [:scorched], is_exact: false, outlook: :uncertain, needs_tasting: true }
+  expect conclude(answers, none) == Finding {
+    answers,
+    causes: [:scorched],
+    is_exact: false,
+    outlook: :uncertain,
+    needs_tasting: true,
+  }
 }
 
 test "when no cause fits a chilled strip, its firmness keeps none from coming nearest" {

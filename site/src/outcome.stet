@@ -4,7 +4,7 @@ import ./chocolate { Chocolate }
 import ./evidence { standing }
 import ./finding { conclude, fits_last, is_tasted }
 import ./record { Treatment, Verdict }
-import ./remedies { caption, is_ready_to_use, steps }
+import ./remedies { caption, steps }
 import ./slip { Slip }
 
 pub fn verdict_of(slip: Slip) -> Verdict? {
@@ -14,16 +14,14 @@ pub fn verdict_of(slip: Slip) -> Verdict? {
     said.causes == found.causes and said.outlook == found.outlook
   }
 
-  claim if result is some(said) {
-    said.has_passed == (caption(:in_temper, slip.answers, slip.doubt()) == "Passed")
-  }
+  claim if result is some(said) { said.has_passed == (caption(:in_temper, found) == "Passed") }
 
   if slip.asking() is not none { return none }
   concluded = conclude(slip.answers, slip.doubt())
   Verdict {
     causes: concluded.causes,
     outlook: concluded.outlook,
-    has_passed: is_ready_to_use(slip.answers, slip.doubt()),
+    has_passed: concluded.has_passed(),
   }
 }
 
@@ -59,9 +57,11 @@ pub proof fn never_passed_until_a_clean_melt(
   }
 
   require every answer in slip.answers { answer is not :saw(:creamy | :instant) }
-  claim caption(cause, slip.answers, slip.doubt()) != "Passed"
-  claim not steps(cause, chocolate, slip.answers, slip.doubt()).has("Use it now.")
-  claim conclude(slip.answers, slip.doubt()).outlook is :no | :uncertain
+
+  spec found = conclude(slip.answers, slip.doubt())
+  claim caption(cause, found) != "Passed"
+  claim not steps(cause, chocolate, found).has("Use it now.")
+  claim found.outlook is :no | :uncertain
 
   // The latest melt that she could judge is that one or a later one, so it's bad too.
   prove slip.doubt() is not none

@@ -46,12 +46,10 @@ pub fn doubt_in(record: [Strip]) -> Doubt? {
     }
   }
 
-  judged = try record.last_where(was_judged)
+  judged = try record.last_where(strip => strip.melt?.is_judged_melt() == true)
   taste = try judged.melt
   if taste.is_bad_taste() { Doubt { strip_number: judged.number, taste } } else { none }
 }
-
-fn was_judged(strip: Strip) -> Bool { strip.melt is some(:saw(sign)) and sign.check == :melt }
 
 // A line is known by all that it says. Its position changes when another tab removes one above it,
 // and its number comes round again if the slip is lost.

@@ -2,84 +2,70 @@
 // only ever asks for a fresh one.
 import ./causes { Cause }
 import ./chocolate { Chocolate }
-import ./doubt { Doubt, leaves_in_doubt }
-import ./evidence { Answer, may_be_chilled, standing }
-import ./finding { conclude, is_tasted }
+import ./doubt { Doubt }
+import ./evidence { Answer }
+import ./finding { Finding, conclude, is_tasted }
 
 const use_it_now = "Use it now."
 
 const taste_first =
   "Keep the bowl, and taste a fresh strip. Go on only if that confirms this fault."
 
-// A strip that wasn't chilled has ruled out every fault, and settled any doubt.
-pub fn is_ready_to_use(answers: [Answer], doubt: Doubt?) -> Bool {
-  standing(answers) == [Cause.in_temper]
-    and not may_be_chilled(answers)
-    and not leaves_in_doubt(answers, doubt)
-}
-
 // What's printed above a cause that stands alone.
-pub fn caption(cause: Cause, answers: [Answer], doubt: Doubt?) -> Str {
+pub fn caption(cause: Cause, found: Finding) -> Str {
   if cause != :in_temper { return "Likely fault" }
-  if is_ready_to_use(answers, doubt) { "Passed" } else { "No fault seen" }
+  if found.has_passed() { "Passed" } else { "No fault seen" }
 }
 
 // While the bowl is in doubt, no cause says that it may be fine.
-pub fn explanation(cause: Cause, answers: [Answer], doubt: Doubt?) -> Str {
+pub fn explanation(cause: Cause, found: Finding) -> Text {
   claim result.contains("The chocolate is in temper")
-    == (cause == :in_temper and is_ready_to_use(answers, doubt))
+    == (cause == :in_temper and found.has_passed())
 
-  prove every other: Cause {
-    meaning(other).contains("The chocolate is in temper") == (other == :in_temper)
-  }
-
-  if leaves_in_doubt(answers, doubt) and cause == :warm_room {
-    "The strip cooled too slowly to set well."
-  } else if leaves_in_doubt(answers, doubt) and cause == :condensation {
-    "Damp settled on the strip and drew sugar to its surface."
-  } else if cause != :in_temper or is_ready_to_use(answers, doubt) {
-    meaning(cause)
-  } else if standing(answers).has(cause) {
-    "This strip showed no fault, but that doesn't prove the bowl."
+  meant = meaning(cause, found.has_passed(), found.is_exact)
+  if reassurance(cause) is some(comfort) and not found.is_in_doubt() {
+    "{meant} {comfort}"
   } else {
-    "The bowl may be in temper."
+    meant
   }
 }
 
-table meaning(cause: Cause) -> Str {
-  :in_temper     => "The chocolate is in temper. It has enough of the right crystals to set glossy and hard."
-  :warm_room     => "The strip cooled too slowly to set well. The bowl itself may be fine."
-  :condensation  => "Damp settled on the strip and drew sugar to its surface. The bowl is probably fine."
-  :under_stirred => "The crystals are there, but the bowl has warm and cool pockets that set differently."
-  :over_seeded   => "The bowl got too cool or stood too long, and has grown too many crystals."
-  :under_seeded  => "There are some good crystals, but too few to lead the rest as it sets."
-  :overheated    => "The bowl was too warm after seeding, and the good crystals melted away."
-  :stray_fat     => "Oil, butter or compound coating has got in, and keeps the cocoa butter from setting hard."
-  :moisture      => "Steam or a drop of water has got in, and made the sugar clump."
-  :scorched      => "Some of it got hot enough to burn the cocoa, milk or sugar."
+table meaning(cause: Cause, has_passed: Bool, is_exact: Bool) -> Str {
+  :in_temper     | true | _    => "The chocolate is in temper. It has enough of the right crystals to set glossy and hard."
+  :in_temper     | _    | true => "This strip showed no fault, but that doesn't prove the bowl."
+  :in_temper     | _    | _    => "The bowl may be in temper."
+  :warm_room     | _    | _    => "The strip cooled too slowly to set well."
+  :condensation  | _    | _    => "Damp settled on the strip and drew sugar to its surface."
+  :under_stirred | _    | _    => "The crystals are there, but the bowl has warm and cool pockets that set differently."
+  :over_seeded   | _    | _    => "The bowl got too cool or stood too long, and has grown too many crystals."
+  :under_seeded  | _    | _    => "There are some good crystals, but too few to lead the rest as it sets."
+  :overheated    | _    | _    => "The bowl was too warm after seeding, and the good crystals melted away."
+  :stray_fat     | _    | _    => "Oil, butter or compound coating has got in, and keeps the cocoa butter from setting hard."
+  :moisture      | _    | _    => "Steam or a drop of water has got in, and made the sugar clump."
+  :scorched      | _    | _    => "Some of it got hot enough to burn the cocoa, milk or sugar."
 }
 
-// What to do with the bowl, which depends on how sure the answers make this cause.
-pub fn steps(cause: Cause, chocolate: Chocolate, answers: [Answer], doubt: Doubt?) -> List<Text> {
-  // She's told to use the bowl just when a strip that wasn't chilled has ruled out every fault, and
-  // has melted cleanly if the bowl was in doubt.
-  spec has_passed = not may_be_chilled(answers)
-    and (doubt is none or answers.has(:saw(:creamy)))
-    and every other: Cause { standing(answers).has(other) == (other == :in_temper) }
-  claim result.has(use_it_now) == (cause == :in_temper and has_passed)
+// These faults lie in where the strip set, and not in the bowl.
+table reassurance(cause: Cause) -> Str? {
+  :warm_room    => "The bowl itself may be fine."
+  :condensation => "The bowl is probably fine."
+  else          => none
+}
+
+// What to do with the bowl, which depends on how sure the finding is of this cause.
+pub fn steps(cause: Cause, chocolate: Chocolate, found: Finding) -> List<Text> {
+  claim result.has(use_it_now) == (cause == :in_temper and found.has_passed())
 
   // She's never told to give up a bowl for a fault that she hasn't tasted. The remedy begins by
   // sending her to taste, unless the finding says that above all its remedies.
   claim (result.first() == taste_first)
-    == not (cause.can_retemper
-      or is_tasted(cause, answers)
-      or conclude(answers, doubt).needs_tasting)
+    == not (cause.can_retemper or is_tasted(cause, found.answers) or found.needs_tasting)
 
-  remedy = remedy_for(cause, chocolate, is_ready_to_use(answers, doubt))
-  fits_the_melt = answers.any(
-    answer => answer is :saw(sign) and sign.check == :melt and not answer.rules_out(cause, answers)
+  remedy = remedy_for(cause, chocolate, found.has_passed())
+  fits_the_melt = found.answers.any(
+    answer => answer.is_judged_melt() and not answer.rules_out(cause, found.answers)
   )
-  if cause.can_retemper or fits_the_melt or conclude(answers, doubt).needs_tasting { return remedy }
+  if cause.can_retemper or fits_the_melt or found.needs_tasting { return remedy }
 
   caution: List<Text> = [taste_first]
   caution + remedy
@@ -92,21 +78,20 @@ pub proof fn passed_just_when_ready_to_use(
   answers: [Answer],
   doubt: Doubt?,
 ) {
-  spec says_use_it = steps(cause, chocolate, answers, doubt).has(use_it_now)
-  claim (caption(cause, answers, doubt) == "Passed") == says_use_it
-  claim explanation(cause, answers, doubt).contains("The chocolate is in temper") == says_use_it
+  spec found = conclude(answers, doubt)
+  spec says_use_it = steps(cause, chocolate, found).has(use_it_now)
+  claim (caption(cause, found) == "Passed") == says_use_it
+  claim explanation(cause, found).contains("The chocolate is in temper") == says_use_it
 
   // The cause then stands alone, so its caption is shown.
-  claim if says_use_it {
-    conclude(answers, doubt).is_exact and conclude(answers, doubt).causes == [cause]
-  }
+  claim if says_use_it { found.is_exact and found.causes == [cause] }
 }
 
-fn remedy_for(cause: Cause, chocolate: Chocolate, is_ready: Bool) -> List<Text> {
+fn remedy_for(cause: Cause, chocolate: Chocolate, has_passed: Bool) -> List<Text> {
   working = chocolate.working.in_both()
   match cause {
     :in_temper => [
-      if is_ready { use_it_now } else { "Don't use it until a fresh strip has passed." },
+      if has_passed { use_it_now } else { "Don't use it until a fresh strip has passed." },
       "Hold it at {working}, and stir it every few minutes.",
     ]
     :warm_room => [
@@ -153,14 +138,14 @@ fn remedy_for(cause: Cause, chocolate: Chocolate, is_ready: Bool) -> List<Text> 
   }
 }
 
-pub fn prospects(cause: Cause, answers: [Answer], doubt: Doubt?) -> Str {
-  claim if leaves_in_doubt(answers, doubt) {
+pub fn prospects(cause: Cause, found: Finding) -> Str {
+  claim if found.is_in_doubt() {
     not result.contains("unharmed") and not result.contains("can be tempered again")
   } else {
     result == usual_prospects(cause)
   }
 
-  if cause.can_retemper and leaves_in_doubt(answers, doubt) {
+  if cause.can_retemper and found.is_in_doubt() {
     "Not known until a strip melts cleanly."
   } else {
     usual_prospects(cause)

@@ -17,7 +17,7 @@
 hgroup { flex: 1 1 18rem; display: grid; gap: 0.3rem }
 hgroup p { color: inherit; font-size: 1.05rem }
 hgroup .caption { font-size: 0.8rem }
-p.caption, .doubts { color: var(--print-faint) }
+p.caption, .checks-to-retry { color: var(--print-faint) }
 h3, h4 { color: var(--blue-pen); font-style: italic; line-height: 1.1 }
 h3 { font-size: clamp(1.8rem, 5vw, 2.4rem) }
 h4 { font-size: 1.35rem }

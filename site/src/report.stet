@@ -4,7 +4,6 @@ import ./advice { Advice, tried_after, try_next }
 import ./bench
 import ./causes { Cause }
 import ./curve { Curve }
-import ./doubt { confirms, leaves_in_doubt }
 import ./evidence { may_be_chilled }
 import ./finding { Finding, against, conclude, tasted_wrong, worth_another_try }
 import ./fresh_strip { FreshStripButton }
@@ -49,32 +48,28 @@ view Headline(found: Finding, advice: Advice?) {
       <h3>"No one cause fits every answer"</h3>
       <p>
         "There may be two faults at once, or a wrong tick above. "
-        if tasted_wrong(bench.slip.answers) {
-          "The taste counts most. "
-        } else {
-          "These come nearest. "
-        }
+        if tasted_wrong(found.answers) { "The taste counts most. " } else { "These come nearest. " }
         if found.outlook != :no { "Test a fresh strip before you give up on the bowl." }
       </p>
     } else if found.causes is [cause] {
-      <p class="caption">{remedies.caption(cause, bench.slip.answers, bench.doubt)}</p>
+      <p class="caption">{remedies.caption(cause, found)}</p>
       <h3>{cause.title}</h3>
       <TriedMark cause={cause}/>
-      <p>{remedies.explanation(cause, bench.slip.answers, bench.doubt)}</p>
+      <p>{remedies.explanation(cause, found)}</p>
     } else {
       <h3>"{found.causes.size} causes remain"</h3>
       if advice is none and found.causes.any(cause => cause.can_retemper) {
         <p class="approach">{approach(found, bench.slip.record)}</p>
       }
-      <Doubts/>
+      <ChecksToRetry found={found}/>
     }
-    <EarlierTaste/>
+    <EarlierTaste found={found}/>
     match advice {
       some(:remedy(cause)) => <p class="try-next">"Try next: the remedy for {cause.title}"</p>
       some(:temper_again) => <p class="try-next">"Try next: temper it again from the start."</p>
       none => {}
     }
-    if may_be_chilled(bench.slip.answers) and found.outlook != :no {
+    if may_be_chilled(found.answers) and found.outlook != :no {
       <p class="caution">
         "A fridge can flatter a strip, so set one on the bench before you use the bowl."
       </p>
@@ -82,15 +77,13 @@ view Headline(found: Finding, advice: Advice?) {
   </hgroup>
 }
 
-view EarlierTaste() {
-  number = bench.doubt?.strip_number else return
-
-  if confirms(bench.slip.answers, bench.doubt) {
-    <p class="earlier-taste">"Strip {number} tasted the same."</p>
-  } else if leaves_in_doubt(bench.slip.answers, bench.doubt) {
-    <p class="earlier-taste">
+view EarlierTaste(found: Finding) {
+  match found.earlier_taste {
+    some(:repeated(number)) => <p class="earlier-taste">"Strip {number} tasted the same."</p>
+    some(:unsettled(number)) => <p class="earlier-taste">
       "Strip {number} tasted wrong. Don't use this bowl until a strip melts cleanly."
     </p>
+    none => {}
   }
 }
 
@@ -100,11 +93,13 @@ view TriedMark(cause: Cause) {
   <p class="tried">"Tried after strip {number}"</p>
 }
 
-view Doubts() {
-  titles = worth_another_try(bench.slip.answers).map(check => check.title.lower_ascii())
+view ChecksToRetry(found: Finding) {
+  titles = worth_another_try(found.answers).map(check => check.title.lower_ascii())
 
   if titles.is_empty() { return }
-  <p class="doubts">"On a fresh strip, you could narrow it down by: {titles.join(", ")}."</p>
+  <p class="checks-to-retry">
+    "On a fresh strip, you could narrow it down by: {titles.join(", ")}."
+  </p>
 }
 
 // A cause that stands alone has already been named and explained by the headline.
@@ -116,21 +111,19 @@ view Remedy(cause: Cause, found: Finding) {
       <header>
         <h4>{cause.title}</h4>
         <TriedMark cause={cause}/>
-        <p>{remedies.explanation(cause, bench.slip.answers, bench.doubt)}</p>
-        for answer in against(cause, bench.slip.answers) key answer.check() {
+        <p>{remedies.explanation(cause, found)}</p>
+        for answer in against(cause, found.answers) key answer.check() {
           <p class="against">"Doesn't fit {answer.citation()}"</p>
         }
       </header>
     }
     <p class="caption">"The bowl, now"</p>
     <ol>
-      for step in remedies.steps(cause, bench.chocolate, bench.slip.answers, bench.doubt) {
+      for step in remedies.steps(cause, bench.chocolate, found) {
         <li>{step}</li>
       }
     </ol>
     <p class="caption">"Afterwards"</p>
-    <p class="prospects" class.lost={not cause.can_retemper}>
-      {remedies.prospects(cause, bench.slip.answers, bench.doubt)}
-    </p>
+    <p class="prospects" class.lost={not cause.can_retemper}>{remedies.prospects(cause, found)}</p>
   </article>
 }

@@ -54,7 +54,7 @@ test "when several causes remain, each is shown with its remedy" {
   expect tab.texts(css(".ringed")) == ["Overheating", "Stray fat or oil"]
   expect tab.texts(css("article li:first-child")) == ["Take the bowl off the heat.", taste_first]
   expect tab.has_text(css(".approach"), "Begin there") and tab.count(css(".taste-first")) == 0
-  expect tab.texts(css(".doubts"))
+  expect tab.texts(css(".checks-to-retry"))
     == ["On a fresh strip, you could narrow it down by: the snap, the melt."]
 }
 

@@ -83,11 +83,11 @@ pub fn finding_in_record(verdict: Verdict?) -> Text {
 // Whoever reads the record may mould from the bowl without ever seeing the slip.
 pub proof fn record_says_whether_the_slip_passed(slip: Slip) {
   spec words = finding_in_record(verdict_of(slip))
+  spec found = conclude(slip.answers, slip.doubt())
   spec is_finished = slip.asking() is none
-  spec has_passed = is_finished and caption(:in_temper, slip.answers, slip.doubt()) == "Passed"
-  spec named = conclude(slip.answers, slip.doubt()).causes
+  spec has_passed = is_finished and caption(:in_temper, found) == "Passed"
   claim (words == "Nothing wrong (passed)") == has_passed
-  claim if is_finished and not has_passed and named == [Cause.in_temper] {
+  claim if is_finished and not has_passed and found.causes == [Cause.in_temper] {
     words == "Nothing wrong (not passed)"
   }
 }
