@@ -131,8 +131,9 @@ spec fn would_mislead(check: Check, answers: [Answer]) -> Bool {
 }
 
 pub spec fn is_needed(check: Check, answers: [Answer]) -> Bool {
-  must_taste = check == :melt and any cause in standing(answers) { not cause.can_retemper }
-  must_taste or (would_help(check, answers) and not would_mislead(check, answers))
+  could_condemn_the_bowl = check == :melt
+    and any cause in standing(answers) { not cause.can_retemper }
+  could_condemn_the_bowl or (would_help(check, answers) and not would_mislead(check, answers))
 }
 
 pub proof fn skipped_just_when_not_needed(answers: [Answer], check: Check) {

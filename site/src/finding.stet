@@ -23,7 +23,7 @@ pub data Finding {
   is_exact: Bool,
   outlook: Outlook,
   // Only ruinous causes are named, but she has tasted nothing wrong, or her answers disagree.
-  needs_tasting: Bool = false,
+  is_ruin_unconfirmed: Bool = false,
   earlier_taste: EarlierTaste? = none,
 }
 
@@ -42,7 +42,7 @@ pub fn conclude(answers: [Answer], doubt: Doubt?) -> Finding {
 
   claim result.answers == answers
   claim result.causes == alone.causes and result.is_exact == alone.is_exact
-  claim result.needs_tasting == (alone.needs_tasting and not tastes_the_same)
+  claim result.is_ruin_unconfirmed == (alone.is_ruin_unconfirmed and not tastes_the_same)
   claim result.outlook
     == if tastes_the_same {
       :no
@@ -63,7 +63,7 @@ pub fn conclude(answers: [Answer], doubt: Doubt?) -> Finding {
 
   found = Finding { ..conclude_alone(answers), earlier_taste: doubt?.after(answers) }
   match found.earlier_taste {
-    some(:repeated(_)) => Finding { ..found, outlook: :no, needs_tasting: false }
+    some(:repeated(_)) => Finding { ..found, outlook: :no, is_ruin_unconfirmed: false }
     some(:unsettled(_)) => Finding { ..found, outlook: :uncertain }
     none => found
   }
@@ -86,7 +86,7 @@ fn conclude_alone(answers: [Answer]) -> Finding {
 
   claim not result.causes.is_empty() and is_easiest_first(result.causes)
   claim (result.outlook == :no) == (all_ruinous and bad_taste)
-  claim result.needs_tasting == if bad_taste { left.is_empty() } else { all_ruinous }
+  claim result.is_ruin_unconfirmed == if bad_taste { left.is_empty() } else { all_ruinous }
   claim (result.outlook is :yes | :no_need)
     == (result.is_exact and every cause in left { cause.can_retemper })
   claim (result.outlook == :no_need) == (left == [Cause.in_temper])
@@ -95,11 +95,17 @@ fn conclude_alone(answers: [Answer]) -> Finding {
   if causes.is_empty() and tasted_wrong(answers) {
     // The melt is the last check, and each bad taste has just one cause.
     tasted = explaining_last(answers)
-    Finding { answers, causes: tasted, is_exact: false, outlook: :uncertain, needs_tasting: true }
+    Finding {
+      answers,
+      causes: tasted,
+      is_exact: false,
+      outlook: :uncertain,
+      is_ruin_unconfirmed: true,
+    }
   } else if causes.is_empty() {
     Finding { answers, causes: nearest(answers), is_exact: false, outlook: :uncertain }
   } else if causes.all(cause => not cause.can_retemper) and not tasted_wrong(answers) {
-    Finding { answers, causes, is_exact: true, outlook: :uncertain, needs_tasting: true }
+    Finding { answers, causes, is_exact: true, outlook: :uncertain, is_ruin_unconfirmed: true }
   } else {
     Finding { answers, outlook: outlook_for(causes), causes, is_exact: true }
   }

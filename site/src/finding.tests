@@ -12,7 +12,7 @@ test "a burnt taste is named alone, even when every other answer points elsewher
     causes: [:scorched],
     is_exact: false,
     outlook: :uncertain,
-    needs_tasting: true,
+    is_ruin_unconfirmed: true,
   }
 }
 

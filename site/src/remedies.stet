@@ -59,13 +59,13 @@ pub fn steps(cause: Cause, chocolate: Chocolate, found: Finding) -> List<Text> {
   // She's never told to give up a bowl for a fault that she hasn't tasted. The remedy begins by
   // sending her to taste, unless the finding says that above all its remedies.
   claim (result.first() == taste_first)
-    == not (cause.can_retemper or is_tasted(cause, found.answers) or found.needs_tasting)
+    == not (cause.can_retemper or is_tasted(cause, found.answers) or found.is_ruin_unconfirmed)
 
   remedy = remedy_for(cause, chocolate, found.has_passed())
   fits_the_melt = found.answers.any(
     answer => answer.is_judged_melt() and not answer.rules_out(cause, found.answers)
   )
-  if cause.can_retemper or fits_the_melt or found.needs_tasting { return remedy }
+  if cause.can_retemper or fits_the_melt or found.is_ruin_unconfirmed { return remedy }
 
   caution: List<Text> = [taste_first]
   caution + remedy

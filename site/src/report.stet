@@ -23,7 +23,7 @@ pub view Report() {
         <strong>{@found.outlook.stamp}</strong>
       </p>
     </div>
-    if @found.needs_tasting {
+    if @found.is_ruin_unconfirmed {
       <p class="taste-first">
         <strong>"Keep the bowl, and taste a fresh strip first."</strong>
         " The remedies below apply only if that confirms the fault."

@@ -9,11 +9,13 @@ import ./record { Strip, doubt_in, must_stay, without }
 // the wear is kept apart from the answers.
 pub type Slip {
   pub readonly answers: List<Answer>,
-  wear_at_last_tick: Wear,
+  // The strip is at least this worn. The check that's being asked may add to that, so see `wear`.
+  noted_wear: Wear,
   // For each check, the last answer that it had, even if that has since been cleared.
   remembered: List<Answer>,
-  // A change of answer had cleared a bad taste, even if she has since answered the melt again.
-  had_cleared_bad_taste: Bool = false,
+  // A bad taste had been cleared before the last tick. Answering the melt again overwrites it in
+  // `remembered`, which leaves this as its only trace.
+  was_taste_cleared_earlier: Bool = false,
   // The earlier strips from this bowl, oldest first.
   pub readonly record: List<Strip> = [],
 }
@@ -24,21 +26,24 @@ pub type Slip {
       @answers[earlier].check().number() < @answers[later].check().number()
     }
   }
-  claim every answer in @answers { answer.check().leaves.rank <= @wear_at_last_tick.rank }
+  claim every answer in @answers { answer.check().leaves.rank <= @noted_wear.rank }
 
-pub Slip is Json { wear_at_last_tick as "wear" }
+pub Slip is Json {
+  noted_wear as "wear"
+  was_taste_cleared_earlier as "had_cleared_bad_taste"
+}
 
 pub fn Slip.new(take record: List<Strip> = []) -> Slip {
   claim result.answers.is_empty() and result.wear() == :intact and result.record == record
 
-  Slip { answers: [], wear_at_last_tick: :intact, remembered: [], record }
+  Slip { answers: [], noted_wear: :intact, remembered: [], record }
 }
 
 // The same slip, for a strip that anything may have been done to.
 pub fn Slip.used_up(take self) -> Slip {
   claim result.answers == @answers and result.wear() == :tasted
 
-  Slip { ..self, wear_at_last_tick: :tasted }
+  Slip { ..self, noted_wear: :tasted }
 }
 
 pub fn Slip.doubt(self) -> Doubt? { doubt_in(@record) }
@@ -53,16 +58,19 @@ pub fn Slip.remove_line(edit self, strip: Strip) {
   if not must_stay(@record, strip) { @record = without(@record, strip) }
 }
 
-// Whether the slip has to end with the melt, whatever its answers are.
-fn Slip.must_taste(self) -> Bool { @doubt() is not none or @has_cleared_bad_taste() }
+// Whether this bowl or this strip has tasted wrong, so that the slip has to end with the melt.
+fn Slip.follows_bad_taste(self) -> Bool { @doubt() is not none or @has_cleared_bad_taste() }
 
+// Whether a change of answer has ever cleared a bad taste on this slip.
 fn Slip.has_cleared_bad_taste(self) -> Bool {
-  @had_cleared_bad_taste or (@melt() is some(taste) and not @answers.has(taste))
+  // The field doesn't yet know of one that the last tick cleared, and older pages didn't save it.
+  is_cleared_now = @melt() is some(taste) and not @answers.has(taste)
+  @was_taste_cleared_earlier or is_cleared_now
 }
 
 // The check to make next, or none if the slip is finished.
 pub fn Slip.asking(self) -> Check? {
-  spec owes_melt = @must_taste() and every answer in @answers { answer.check() != :melt }
+  spec owes_melt = @follows_bad_taste() and every answer in @answers { answer.check() != :melt }
   claim if owes_melt and next_check(@answers) is none {
     result == :melt
   } else {
@@ -70,7 +78,11 @@ pub fn Slip.asking(self) -> Check? {
   }
 
   if next_check(@answers) is some(check) { return check }
-  if @must_taste() and @answers.all(answer => answer.check() != :melt) { :melt } else { none }
+  if @follows_bad_taste() and @answers.all(answer => answer.check() != :melt) {
+    :melt
+  } else {
+    none
+  }
 }
 
 // Whether a check is on show, because it has been answered or is being asked.
@@ -87,7 +99,7 @@ pub fn Slip.wear(self) -> Wear {
     if @is_open(check) { check.leaves.rank <= result.rank }
   }
 
-  wear_after_asking(@asking(), @wear_at_last_tick)
+  wear_after_asking(@asking(), @noted_wear)
 }
 
 fn wear_after_asking(check: Check?, so_far: Wear) -> Wear {
@@ -115,15 +127,18 @@ pub fn Slip.tick(edit self, answer: Answer) {
   check = answer.check()
   if not @is_open(check) or @answers.has(answer) { return }
 
+  // The check that was being asked may go from the slip, but she may already have made it.
+  wear_so_far = @wear()
   self = Slip {
     ..self,
     answers: @answers_before(check) + [answer],
-    wear_at_last_tick: @wear(),
+    noted_wear: wear_so_far,
     remembered: @remembered.filter(other => other.check() != check) + [answer],
-    had_cleared_bad_taste: @has_cleared_bad_taste(),
+    was_taste_cleared_earlier: @has_cleared_bad_taste(),
   }
 
-  @wear_at_last_tick = @wear()
+  // The next check is now on show. Its wear is saved too, in case a later key doesn't ask for it.
+  @noted_wear = @wear()
 }
 
 pub fn Slip.answers_before(self, check: Check) -> List<Answer> {
