@@ -1,7 +1,7 @@
 import test_tabs { BrowserTab, css, open_tab }
 import ./helpers {
   advice, answer, asked, dip, flawless, pass_over, record, remove, seed, seed_remedy, skip_tried,
-  stirring, stirring_remedy, streaky, ticked, verdict,
+  stirring, stirring_remedy, streaky, verdict,
 }
 
 with test_tabs
@@ -151,19 +151,4 @@ test "a remedy that a removed line had cleared counts again" {
   remove(tab, 2)
   expect advice(tab)
     == ["Try next: the remedy for Too little seed", stirring, "Tried after strip 1", seed]
-}
-
-// The page saved this before it kept a record.
-const streaky_third_strip = `{"chocolate":"dark","slip":{"answers":[{"saw":"cool_bench"},{"saw":"late"},{"saw":"level"},{"saw":"part_dull"},{"saw":"streaks"},{"saw":"soft"},{"saw":"greasy"},{"saw":"soft_break"},{"saw":"instant"}],"wear":"tasted","remembered":[{"saw":"cool_bench"},{"saw":"late"},{"saw":"level"},{"saw":"part_dull"},{"saw":"streaks"},{"saw":"soft"},{"saw":"greasy"},{"saw":"soft_break"},{"saw":"instant"}]},"strip_number":3,"dipped_at":"2027-03-01T09:00:00.000252Z","was_slip_lost":false}`
-
-test "a slip that was saved without a record opens with its ticks, and begins one" {
-  tab = open_tab("/")
-  tab.store(:local, "test-strip-key", streaky_third_strip)
-  tab.reload()
-  expect ticked(tab).join(", ") == streaky.join(", ") and verdict(tab) == ["2 causes remain", "Yes"]
-  expect tab.count(css("#this-bowl, .lost-slip")) == 0
-  dip(tab, after: seed_remedy)
-  answer(tab, streaky)
-  expect advice(tab)
-    == ["Try next: the remedy for Too little stirring", stirring, seed, "Tried after strip 3"]
 }

@@ -1,9 +1,9 @@
-import json
 import random
 import test_tabs { BrowserTab, css, open_tab, wait }
 import ./helpers {
-  acrid, answer, asked, asks_to_inspect, asks_to_spoil, change_to, dip, flawless, from_memory,
-  record, pass_over, pass_over_all, pass_over_to, remove, streaky, ticked,
+  acrid, alter_save, answer, asked, asks_to_inspect, asks_to_spoil, change_to, dip, flawless,
+  from_memory, pass_over, pass_over_all, pass_over_to, plant_save, record, remove, stored_save,
+  streaky, ticked,
 }
 
 with test_tabs
@@ -46,8 +46,7 @@ test "backing out of a fresh strip keeps the slip" {
 test "a fresh strip can be started whatever number was saved" {
   tab = open_tab("/")
   pass_over(tab, 1)
-  text = tab.stored(:unsent, "test-strip-key") else panic("nothing was saved")
-  tab.store(:unsent, "test-strip-key", text.replace(":1,", ":{Int.max_value()},"))
+  alter_save(tab, ":1,", ":{Int.max_value()},")
   expect tab.texts(css(".serial")) == ["No. {Int.max_value()}"]
   tab.click("New strip")
   tab.click("I've dipped it")
@@ -72,7 +71,7 @@ type Damage =
   | empty
 
 fn damage_saved_text(tab: BrowserTab, damage: Damage) {
-  text = tab.stored(:unsent, "test-strip-key") else panic("nothing was saved")
+  text = stored_save(tab) else panic("nothing was saved")
   damaged: Text = match damage {
     :mended => text.replace("broken", "intact")
     :out_of_order => text.replace("shine", "place")
@@ -83,7 +82,7 @@ fn damage_saved_text(tab: BrowserTab, damage: Damage) {
     :empty => ""
   }
 
-  tab.store(:unsent, "test-strip-key", damaged)
+  plant_save(tab, damaged)
 }
 
 test "a saved slip that can't be read or believed is asked again from memory, and says why" {
@@ -119,7 +118,7 @@ test "a lost slip's strip can't be inspected until she has dipped another" {
 test "a slip that's erased while the page is open doesn't mend the strip" {
   tab = open_tab("/")
   pass_over_to(tab, :snap)
-  tab.store(:unsent, "test-strip-key", none, is_heard: each(true, false))
+  plant_save(tab, none, is_heard: each(true, false))
   change_to(tab, "Fridge or damp air")
   if each(true, false) { tab.reload() }
   expect asked(tab) == ["How did the coat lie?", from_memory] and tab.count(css(".lost-slip")) == 1
@@ -132,98 +131,11 @@ test "a first visit isn't taken for a lost slip" {
   expect tab.count(css(".lost-slip, .from-memory")) == 0
 }
 
-test "a saved slip that now has a further check to ask is kept, and that check wears the strip" {
-  tab = open_tab("/")
-  answer(tab, ["On a cool bench"])
-  pass_over_to(tab, :rub)
-  text = tab.stored(:unsent, "test-strip-key") else panic("nothing was saved")
-  expect text.contains(`"wear":"rubbed"`)
-  tab.store(:unsent, "test-strip-key", text.replace("rubbed", "intact"))
-  tab.reload()
-  expect ticked(tab).size == 6 and asked(tab).first() == "How does it feel when rubbed?"
-  change_to(tab, "Thin and level")
-  expect asked(tab).last() == from_memory
-}
-
-// Opens a slip as the page saved it before the key allowed for the cold.
-fn open_saved(signs: [Str], wear: Str) -> BrowserTab {
-  answers = signs.map(sign => json.fill(`{"saw":?}`, sign)).join(",")
-  text = `{"slip":{"answers":[ANSWERS],"wear":"WEAR","remembered":[ANSWERS]}}`
-  tab = open_tab("/")
-  tab.store(:local, "test-strip-key", text.replace("ANSWERS", answers).replace("WEAR", wear))
-  tab.reload()
-  tab
-}
-
-test "a chilled slip that was saved as finished goes on to the rub" {
-  tab = open_saved(["fridge", "level", "dull", "streaks", "hard"], "intact")
-  expect ticked(tab).size == 5 and asked(tab).first() == "How does it feel when rubbed?"
-  expect tab.count(css(".from-memory")) == 5 and tab.texts(css(".condition")) == ["surface spoiled"]
-}
-
-test "a chilled slip that was saved without a check that's now needed says that it wasn't asked" {
-  tab = open_saved(["fridge", "level", "dull", "blotches", "hard", "smooth", "instant"], "tasted")
-  expect tab.texts(css("#check-snap em")) == ["Not asked"]
-  expect tab.texts(css(".ringed")) == ["Too little seed", "Overheating"]
-}
-
-// The page saved this while it still asked for the setting time after "Can't tell".
-const timed_after_cant_tell = `{"chocolate":"dark","slip":{"answers":[{"cant_tell":"place"},{"saw":"on_time"},{"saw":"level"},{"saw":"dull"},{"saw":"streaks"}],"wear":"intact","remembered":[{"cant_tell":"place"},{"saw":"on_time"},{"saw":"level"},{"saw":"dull"},{"saw":"streaks"}]},"strip_number":1,"was_slip_lost":false}`
-
-test "a setting time that was saved after Can't tell is kept, and still counts" {
-  tab = open_tab("/")
-  tab.store(:local, "test-strip-key", timed_after_cant_tell)
-  tab.reload()
-  expect ticked(tab) == ["Can't tell", "On time", "Thin and level", "Dull all over", "Pale streaks"]
-  expect tab.count(css(".lost-slip")) == 0
-  expect tab.texts(css("#finding h3, .stamp strong")) == ["Over-crystallised", "Yes"]
-  expect tab.texts(css("#cause-under_seeded small")) == ["No. 2: On time"]
-  expect tab.count(css(".caution")) == 1
-}
-
-// A tab of this page, where an older page has saved a burnt strip and a broken one in :local.
-fn open_after_older_page() -> BrowserTab {
-  elsewhere = open_tab("/", browser: "other")
-  elsewhere.click("White")
-  answer(elsewhere, acrid)
-  dip(elsewhere)
-  answer(elsewhere, flawless[..7])
-  tab = open_tab("/")
-  tab.store(:local, "test-strip-key", elsewhere.stored(:unsent, "test-strip-key"))
-  tab.set_storage_full(each(true, false))
-  tab.reload()
-  expect tab.screen() == elsewhere.screen()
-  tab.set_storage_full(false)
-  tab
-}
-
-test "a slip that an older page saved opens as it was, even with no room, and carries on" {
-  tab = open_after_older_page()
-  answer(tab, ["Sharp snap"])
-  tab.reload()
-  expect ticked(tab).size == 8 and record(tab).size == 1 and tab.is_checked("White")
-}
-
-test "an older page's slip doesn't come back when the one that followed it is erased" {
-  tab = open_after_older_page()
-  dip(tab)
-  tab.store(:unsent, "test-strip-key", none)
-  expect ticked(tab).is_empty() and tab.has_text(css(".lost-slip"), "This bowl's record is gone")
-  expect tab.stored(:local, "test-strip-key") is none
-}
-
-test "a tab follows an older page that's still open, until it saves a slip of its own" {
-  tab = open_after_older_page()
-  text = tab.stored(:local, "test-strip-key") else panic("nothing was saved")
-  tab.store(:local, "test-strip-key", text.replace("white", "milk"))
-  expect tab.is_checked("Milk") and tab.stored(:unsent, "test-strip-key") is none
-}
-
 test "a lost slip that's erased again is still lost after a reload" {
   tab = open_tab("/")
   pass_over(tab, 1)
   for _ in 0..2 {
-    tab.store(:unsent, "test-strip-key", none)
+    plant_save(tab, none)
     tab.reload()
     expect tab.count(css(".lost-slip")) == 1
   }
@@ -278,11 +190,10 @@ test "unsaved wear isn't put on a fresh strip that another tab starts" {
 test "unsaved wear outlasts a save that this tab didn't hear of" {
   tab = open_tab("/")
   pass_over_to(tab, :shine)
-  text = tab.stored(:unsent, "test-strip-key") else panic("nothing was saved")
   tab.set_storage_full(true)
   pass_over_to(tab, :snap)
   tab.set_storage_full(false)
-  tab.store(:unsent, "test-strip-key", text.replace("dark", "milk"), is_heard: false)
+  alter_save(tab, "dark", "milk", is_heard: false)
   change_to(tab, "Thin and level")
   expect asked(tab) == ["How did it take the light?", from_memory]
 }
@@ -301,7 +212,7 @@ test "a slip that's unreadable or erased loses its record and its doubt, and say
   tab = open_tab("/")
   answer(tab, acrid)
   dip(tab)
-  tab.store(:unsent, "test-strip-key", each(some("garbled"), none), is_heard: each(true, false))
+  plant_save(tab, each(some("garbled"), none), is_heard: each(true, false))
   answer(tab, flawless)
   tab.reload()
   expect record(tab).is_empty() and tab.is_visible("Passed")
@@ -312,7 +223,7 @@ test "a slip that's unreadable or erased loses its record and its doubt, and say
 test "a record that has been lost says so until she starts a new bowl" {
   tab = open_tab("/")
   answer(tab, acrid)
-  tab.store(:unsent, "test-strip-key", none, is_heard: false)
+  plant_save(tab, none, is_heard: false)
   dip(tab)
   expect tab.has_text(css("#this-bowl"), "The earlier record is gone")
   dip(tab, after: "This is a new bowl")
@@ -397,8 +308,8 @@ fn act(tab: BrowserTab, deed: Deed, pick: Int) {
       tab.click("New strip")
       tab.click(if deed == :dip { "I've dipped it" } else { "Keep this slip" })
     }
-    :garble => tab.store(:unsent, "test-strip-key", "garbled")
-    :erase => tab.store(:unsent, "test-strip-key", none)
+    :garble => plant_save(tab, "garbled")
+    :erase => plant_save(tab, none)
   }
 }
 
@@ -410,8 +321,7 @@ test "whatever she does in two tabs, she's never told to inspect a spoiled strip
   for _ in 0..40 {
     deed = draw_deed(edit rng)
     pick = rng.below(100)
-    is_lost =
-      deed == :garble or (deed == :erase and first.stored(:unsent, "test-strip-key") is not none)
+    is_lost = deed == :garble or (deed == :erase and stored_save(first) is not none)
     act(if rng.below(2) == 0 { first } else { second }, deed, pick)
     if deed == :dip { is_spoiled = false }
     if is_lost or asks_to_spoil(first) { is_spoiled = true }

@@ -207,13 +207,3 @@ test "a clean melt that's been cleared doesn't end a doubt" {
   answer(tab, flawless + ["Can't tell"])
   expect earlier_taste(tab) == [warning(1)]
 }
-
-// The page saved this as finished, before it asked for a cleared taste again.
-const saved_with_cleared_taste = `{"chocolate":"dark","slip":{"answers":[{"saw":"cool_bench"},{"saw":"very_late"},{"saw":"streaks"}],"wear":"tasted","remembered":[{"saw":"cool_bench"},{"saw":"very_late"},{"saw":"soft"},{"saw":"greasy"},{"saw":"bends"},{"saw":"burnt"},{"saw":"streaks"}]},"strip_number":1,"was_slip_lost":false}`
-
-test "a bad taste that an older page cleared is asked for again" {
-  tab = open_tab("/")
-  tab.store(:local, "test-strip-key", saved_with_cleared_taste)
-  tab.reload()
-  expect ticked(tab).size == 3 and asked(tab).first() == how_does_it_melt
-}

@@ -100,3 +100,20 @@ pub fn record(tab: BrowserTab) -> List<Text> {
       .join(" | "),
   )
 }
+
+// This is typed again on purpose, so that the tests fail if the page saves anywhere else.
+pub const storage_key = "test-strip-key"
+
+pub fn stored_save(tab: BrowserTab) -> Text? { tab.stored(:unsent, storage_key) }
+
+// Saves this text as another tab would, or erases the slip if it's none.
+pub fn plant_save(tab: BrowserTab, text: Str?, is_heard: Bool = true) {
+  tab.store(:unsent, storage_key, text, is_heard: is_heard)
+}
+
+// Saves the same text again, with one piece of it replaced.
+pub fn alter_save(tab: BrowserTab, from: Str, to: Str, is_heard: Bool = true) {
+  text = stored_save(tab) else panic("nothing was saved")
+  expect text.contains(from)
+  plant_save(tab, text.replace(from, to), is_heard: is_heard)
+}

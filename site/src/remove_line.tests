@@ -1,5 +1,7 @@
 import test_tabs { BrowserTab, css, open_tab }
-import ./helpers { acrid, answer, asked, dip, flawless, record, remove, streaky, ticked }
+import ./helpers {
+  acrid, answer, asked, dip, flawless, plant_save, record, remove, stored_save, streaky, ticked,
+}
 
 with test_tabs
 
@@ -109,7 +111,7 @@ test "a removal keeps what another tab saved, even if this one hasn't heard of i
   answer(elsewhere, ["On a cool bench"])
   tab = open_after(3)
   tab.click("Remove strip 2")
-  tab.store(:unsent, "test-strip-key", elsewhere.stored(:unsent, "test-strip-key"), is_heard: false)
+  plant_save(tab, stored_save(elsewhere), is_heard: false)
   tab.click("Remove it")
   expect strips(tab) == ["Strip 3", "Strip 4"] and ticked(tab) == ["On a cool bench"]
 }
@@ -119,7 +121,7 @@ test "a question about a line that was lost doesn't remove a later one just like
   (first, second) = (open_after(1), open_tab("/"))
   lines = record(first)
   first.click("Remove strip 1")
-  second.store(:unsent, "test-strip-key", none)
+  plant_save(second, none)
   dip(second)
   expect record(first) == lines
   first.click("Remove it")
@@ -144,7 +146,7 @@ test "two tabs can't end a doubt between them" {
 
 test "with no lines left, This bowl still reports a lost record" {
   tab = open_after(1)
-  tab.store(:unsent, "test-strip-key", "garbled")
+  plant_save(tab, "garbled")
   dip(tab)
   remove(tab, 1)
   tab.reload()

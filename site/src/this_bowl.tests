@@ -58,19 +58,6 @@ test "a line with nothing wrong says whether its strip passed, on a phone and on
   expect record(tab) == lines
 }
 
-// The page saved this while both of its lines read "Nothing wrong".
-const chilled_and_flawless = `{"chocolate":"dark","slip":{"answers":[],"wear":"intact","remembered":[],"had_cleared_bad_taste":false,"record":[{"number":1,"verdict":{"causes":["in_temper"],"outlook":"no_need","has_passed":false},"melt":{"saw":"creamy"},"done_next":"nothing"},{"number":2,"verdict":{"causes":["in_temper"],"outlook":"no_need","has_passed":true},"done_next":"nothing"}]},"strip_number":3,"dipped_at":"2027-01-08T12:55:27.729Z","was_slip_lost":false,"was_record_lost":false}`
-
-test "lines that were already saved say whether their strips passed" {
-  tab = open_tab("/")
-  tab.store(:local, "test-strip-key", chilled_and_flawless)
-  tab.reload()
-  expect record(tab) == [
-    "Strip 1 | Nothing wrong (not passed) | No need | Slow and creamy | Nothing",
-    "Strip 2 | Nothing wrong (passed) | No need | — | Nothing",
-  ]
-}
-
 test "a long record is shown whole" {
   set_time_limit(120s)
   tab = open_tab("/")

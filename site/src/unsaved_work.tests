@@ -2,7 +2,7 @@ import random
 import test_tabs { BrowserTab, css, open_tab }
 import ./helpers {
   acrid, answer, asked, asks_to_inspect, asks_to_spoil, change_to, dip, flawless, from_memory,
-  pass_over, pass_over_to, record, streaky, ticked,
+  pass_over, pass_over_to, plant_save, record, stored_save, streaky, ticked,
 }
 
 with test_tabs
@@ -87,7 +87,7 @@ test "a tab that can't save still goes by a bad taste that it didn't hear of" {
   dip(elsewhere)
   tab = open_with_unsaved(["On a cool bench"])
   tab.set_storage_full(false)
-  tab.store(:unsent, "test-strip-key", elsewhere.stored(:unsent, "test-strip-key"), is_heard: false)
+  plant_save(tab, stored_save(elsewhere), is_heard: false)
   tab.set_storage_full(each(true, false))
   tab.click("Milk")
   answer(tab, flawless)
@@ -135,7 +135,7 @@ test "a bad taste that's dropped for a save that the tab didn't hear of is repor
   dip(elsewhere)
   tab = open_with_unsaved(acrid)
   tab.set_storage_full(false)
-  tab.store(:unsent, "test-strip-key", elsewhere.stored(:unsent, "test-strip-key"), is_heard: false)
+  plant_save(tab, stored_save(elsewhere), is_heard: false)
   tab.set_storage_full(each(true, false))
   if each(true, false) { dip(tab) } else { tab.reload() }
   expect warns_of_taste(tab)
@@ -149,15 +149,15 @@ test "a bad taste that's dropped for a save that the tab didn't hear of is repor
 test "the notice outlasts a save that never heard of it" {
   elsewhere = open_tab("/", browser: "other")
   dip(elsewhere)
-  newer = elsewhere.stored(:unsent, "test-strip-key")
+  newer = stored_save(elsewhere)
   tab = open_tab("/")
-  tab.store(:unsent, "test-strip-key", newer)
+  plant_save(tab, newer)
   tab.set_storage_full(true)
   answer(tab, acrid)
   tab.set_storage_full(false)
-  tab.store(:unsent, "test-strip-key", none, is_heard: false)
+  plant_save(tab, none, is_heard: false)
   tab.reload()
-  tab.store(:unsent, "test-strip-key", newer)
+  plant_save(tab, newer)
   expect tab.texts(css(".serial")) == ["No. 0002"] and warns_of_taste(tab)
 }
 
@@ -263,10 +263,10 @@ test "however a tab drops an unsaved bad taste, it says so until she starts a fr
     (acting, is_full) = (rng.below(2), rng.below(3) > 0)
     (tab, other) = (tabs[acting], 1 - acting)
     deed = [Deed.burn, :burn, :dip, :dip, :choose, :reload][rng.below(6)]
-    (stored, ticks) = (tab.stored(:unsent, "test-strip-key"), ticked(tab))
+    (stored, ticks) = (stored_save(tab), ticked(tab))
     tab.set_storage_full(is_full)
     act(tab, deed)
-    has_saved = tab.stored(:unsent, "test-strip-key") != stored
+    has_saved = stored_save(tab) != stored
     tastes[acting] = match (tastes[acting], deed) {
       (_, :burn) if is_full and ticked(tab) != ticks => :unsaved
       (:unsaved, :reload) => :dropped
