@@ -1,9 +1,10 @@
+// Saves that work, and slips that are lost. Those that are refused are in unsaved_work.tests.
 import random
-import test_tabs { BrowserTab, css, open_tab, wait }
+import test_tabs { BrowserTab, css, open_tab }
+import ./deeds { act, draw_deed }
 import ./helpers {
-  acrid, alter_save, answer, asked, asks_to_inspect, asks_to_spoil, change_to, dip, flawless,
-  from_memory, pass_over, pass_over_all, pass_over_to, plant_save, record, remove, stored_save,
-  streaky, ticked,
+  acrid, alter_save, answer, asked, asks_to_inspect, asks_to_spoil, back_out, change_to, dip,
+  flawless, from_memory, pass_over, pass_over_to, plant_save, record, stored_save, ticked,
 }
 
 with test_tabs
@@ -18,38 +19,12 @@ test "a reload keeps the answers, the chocolate, and the fact that the strip is 
   expect asked(tab) == ["How did the coat lie?", from_memory]
 }
 
-test "a fresh strip gets a blank slip, can be inspected, and is timed" {
-  tab = open_tab("/")
-  tab.click("Milk")
-  pass_over_all(tab)
-  tab.click("Test a fresh strip")
-  tab.click("I've dipped it")
-  expect ticked(tab).is_empty() and tab.is_checked("Milk")
-  expect tab.texts(css(".serial")) == ["No. 0002"]
-  expect tab.is_focused(css("#check-place"))
-  wait(245s)
-  expect tab.texts(css("time")) == ["4 minutes ago"]
-  pass_over_to(tab, :shine)
-  expect asked(tab).first() == "How does it take the light?"
-}
-
-test "backing out of a fresh strip keeps the slip" {
-  tab = open_tab("/")
-  answer(tab, ["On a cool bench"])
-  tab.click("New strip")
-  tab.click("Keep this slip")
-  tab.click("New strip")
-  tab.press("escape")
-  expect ticked(tab) == ["On a cool bench"] and tab.texts(css(".serial")) == ["No. 0001"]
-}
-
 test "a fresh strip can be started whatever number was saved" {
   tab = open_tab("/")
   pass_over(tab, 1)
   alter_save(tab, ":1,", ":{Int.max_value()},")
   expect tab.texts(css(".serial")) == ["No. {Int.max_value()}"]
-  tab.click("New strip")
-  tab.click("I've dipped it")
+  dip(tab)
   expect ticked(tab).is_empty() and tab.texts(css(".serial")) == ["No. 0001"]
 }
 
@@ -104,11 +79,9 @@ test "a lost slip's strip can't be inspected until she has dipped another" {
   tab = open_tab("/")
   pass_over_to(tab, :snap)
   damage_saved_text(tab, :cut_short)
-  tab.click("New strip")
-  tab.click("Keep this slip")
+  back_out(tab)
   expect asked(tab).last() == from_memory and tab.count(css(".lost-slip")) == 1
-  tab.click("New strip")
-  tab.click("I've dipped it")
+  dip(tab)
   tab.reload()
   pass_over_to(tab, :shine)
   expect asked(tab).first() == "How does it take the light?"
@@ -139,63 +112,6 @@ test "a lost slip that's erased again is still lost after a reload" {
     tab.reload()
     expect tab.count(css(".lost-slip")) == 1
   }
-}
-
-test "the slip still works when nothing can be saved" {
-  tab = open_tab("/")
-  tab.set_storage_full(true)
-  answer(tab, ["On a cool bench", "Late"])
-  expect ticked(tab) == ["On a cool bench", "Late"]
-  expect tab.screen().contains("Your changes couldn't be saved on this device.")
-}
-
-test "a strip that was broken while saves were refused stays broken after a reload" {
-  tab = open_tab("/")
-  saved_ticks = each(2, 0)
-  pass_over(tab, saved_ticks)
-  tab.set_storage_full(true)
-  pass_over_to(tab, :snap)
-  tab.set_storage_full(each(true, false))
-  tab.reload()
-  tab.reload()
-  expect ticked(tab).size == saved_ticks
-  pass_over_to(tab, :shine)
-  expect asked(tab) == ["How did it take the light?", from_memory]
-  expect tab.count(css(".lost-slip")) == 1
-}
-
-test "a whole strip can still be inspected after a refused save and a reload" {
-  tab = open_tab("/")
-  tab.set_storage_full(true)
-  if each(true, false) {
-    pass_over_to(tab, :snap)
-    act(tab, :dip, 0)
-  }
-
-  pass_over_to(tab, :touch)
-  tab.reload()
-  expect asks_to_inspect(tab) and tab.count(css(".lost-slip, .from-memory")) == 0
-}
-
-test "unsaved wear isn't put on a fresh strip that another tab starts" {
-  (first, second) = (open_tab("/"), open_tab("/"))
-  first.set_storage_full(true)
-  pass_over_to(first, :snap)
-  first.set_storage_full(false)
-  act(second, :dip, 0)
-  first.reload()
-  expect asks_to_inspect(first) and asks_to_inspect(second)
-}
-
-test "unsaved wear outlasts a save that this tab didn't hear of" {
-  tab = open_tab("/")
-  pass_over_to(tab, :shine)
-  tab.set_storage_full(true)
-  pass_over_to(tab, :snap)
-  tab.set_storage_full(false)
-  alter_save(tab, "dark", "milk", is_heard: false)
-  change_to(tab, "Thin and level")
-  expect asked(tab) == ["How did it take the light?", from_memory]
 }
 
 test "a strip that's broken in one tab stays broken when the other backs out of a fresh one" {
@@ -231,88 +147,6 @@ test "a record that has been lost says so until she starts a new bowl" {
   expect record(tab).size == 1 and not tab.screen().contains("record is gone")
 }
 
-test "a record that was saved outlasts a refused save, and isn't said to be gone" {
-  tab = open_tab("/")
-  answer(tab, acrid)
-  dip(tab)
-  tab.set_storage_full(true)
-  pass_over_to(tab, :touch)
-  expect tab.address() == "/"
-  pass_over_to(tab, :snap)
-  tab.reload()
-  expect record(tab) == ["Strip 1 | Scorching | Not certain | Burnt | Nothing"]
-  expect tab.is_visible(css(".lost-slip")) and not tab.screen().contains("record is gone")
-}
-
-test "a bad taste that couldn't be saved isn't lost without a notice" {
-  tab = open_tab("/")
-  dip(tab)
-  tab.set_storage_full(true)
-  answer(tab, acrid)
-  dip(tab)
-  dip(tab)
-  expect record(tab).size == 3
-  tab.reload()
-  expect record(tab).size == 1
-  expect tab.has_text(css(".lost-slip"), "may be missing its latest strips, and any bad taste")
-}
-
-test "an unsaved doubt that a removal has brought back isn't lost without a notice" {
-  tab = open_tab("/")
-  dip(tab)
-  tab.set_storage_full(true)
-  for ticks in [acrid[..], streaky[..]] {
-    answer(tab, ticks)
-    dip(tab)
-  }
-
-  remove(tab, 3)
-  tab.reload()
-  expect record(tab).size == 1
-  expect tab.has_text(css(".lost-slip"), "may be missing its latest strips, and any bad taste")
-}
-
-test "a removal that couldn't be saved says so, and doesn't mend a spoiled strip" {
-  tab = open_tab("/")
-  dip(tab)
-  answer(tab, acrid)
-  dip(tab)
-  tab.set_storage_full(true)
-  pass_over_to(tab, :snap)
-  remove(tab, 1)
-  expect record(tab).size == 1
-  expect tab.screen().contains("Your changes couldn't be saved on this device.")
-  tab.reload()
-  expect record(tab).size == 2 and asked(tab).last() == from_memory
-}
-
-type Deed = go_on | tick_box | choose_milk | reload | back_out | dip | garble | erase
-
-// Half her deeds are to go on, so that she often gets as far as spoiling a strip.
-fn draw_deed(edit rng: random.Rng) -> Deed {
-  if rng.below(2) == 0 { Deed.go_on } else { Deed.all[rng.below(Deed.all.size)] }
-}
-
-fn act(tab: BrowserTab, deed: Deed, pick: Int) {
-  match deed {
-    :go_on => for _ in 0..4 {
-      if not asked(tab).is_empty() { pass_over(tab, 1) }
-    }
-    :tick_box => {
-      labels = tab.texts(css(".signs b"))
-      change_to(tab, labels[pick % labels.size])
-    }
-    :choose_milk => tab.click("Milk")
-    :reload => tab.reload()
-    :back_out | :dip => {
-      tab.click("New strip")
-      tab.click(if deed == :dip { "I've dipped it" } else { "Keep this slip" })
-    }
-    :garble => plant_save(tab, "garbled")
-    :erase => plant_save(tab, none)
-  }
-}
-
 // This goes only by the words that she's shown, and knows nothing of how wear is kept.
 test "whatever she does in two tabs, she's never told to inspect a spoiled strip" {
   set_time_limit(120s)
@@ -322,39 +156,12 @@ test "whatever she does in two tabs, she's never told to inspect a spoiled strip
     deed = draw_deed(edit rng)
     pick = rng.below(100)
     is_lost = deed == :garble or (deed == :erase and stored_save(first) is not none)
-    act(if rng.below(2) == 0 { first } else { second }, deed, pick)
+    act(if rng.below(2) == 0 { first } else { second }, deed, pick: pick)
     if deed == :dip { is_spoiled = false }
     if is_lost or asks_to_spoil(first) { is_spoiled = true }
 
     expect asks_to_inspect(first) != is_spoiled
     expect second.texts(css(".method")) == first.texts(css(".method"))
     expect ticked(second) == ticked(first)
-  }
-}
-
-test "whichever saves are refused, a tab that has spoiled a strip never asks to inspect it" {
-  set_time_limit(120s)
-  (tab, other) = (open_tab("/"), open_tab("/"))
-  var rng = random.new(each(1, 2, 3, 4)), is_spoiled = false
-  for _ in 0..40 {
-    tab.set_storage_full(rng.below(3) > 0)
-    deed = draw_deed(edit rng)
-    act(tab, deed, rng.below(100))
-    if deed == :dip {
-      is_spoiled = false
-      expect asks_to_inspect(tab) and tab.address() == "/"
-    }
-
-    if asks_to_spoil(tab) { is_spoiled = true }
-    expect not (is_spoiled and asks_to_inspect(tab))
-
-    // Either of these brings back whatever was last saved.
-    match rng.below(4) {
-      0 => tab.reload()
-      1 => other.click(if other.is_checked("White") { "Dark" } else { "White" })
-      else => {}
-    }
-
-    expect not (is_spoiled and asks_to_inspect(tab))
   }
 }

@@ -1,7 +1,7 @@
-import test_tabs { BrowserTab, css, open_tab }
+import test_tabs { BrowserTab, css, open_tab, wait }
 import ./helpers {
-  acrid, answer, change_to, dip, flawless, pass_over_all, record, seed_remedy, stirring_remedy,
-  streaky, ticked,
+  acrid, answer, asked, back_out, change_to, dip, flawless, pass_over_all, pass_over_to, record,
+  seed_remedy, stirring_remedy, streaky, ticked,
 }
 
 with test_tabs
@@ -78,4 +78,28 @@ test "a double press starts just one strip" {
   expect tab.texts(css("dialog button")) == ["Keep this slip", "I've dipped it"]
   tab.double_click("I've dipped it")
   expect tab.texts(css(".serial")) == ["No. 0002"] and record(tab).size == 1
+}
+
+test "a fresh strip gets a blank slip, can be inspected, and is timed" {
+  tab = open_tab("/")
+  tab.click("Milk")
+  pass_over_all(tab)
+  tab.click("Test a fresh strip")
+  tab.click("I've dipped it")
+  expect ticked(tab).is_empty() and tab.is_checked("Milk")
+  expect tab.texts(css(".serial")) == ["No. 0002"]
+  expect tab.is_focused(css("#check-place"))
+  wait(245s)
+  expect tab.texts(css("time")) == ["4 minutes ago"]
+  pass_over_to(tab, :shine)
+  expect asked(tab).first() == "How does it take the light?"
+}
+
+test "backing out of a fresh strip keeps the slip" {
+  tab = open_tab("/")
+  answer(tab, ["On a cool bench"])
+  back_out(tab)
+  tab.click("New strip")
+  tab.press("escape")
+  expect ticked(tab) == ["On a cool bench"] and tab.texts(css(".serial")) == ["No. 0001"]
 }

@@ -87,6 +87,11 @@ pub fn dip(tab: BrowserTab, after: Str = "Nothing") {
   tab.click("I've dipped it")
 }
 
+pub fn back_out(tab: BrowserTab) {
+  tab.click("New strip")
+  tab.click("Keep this slip")
+}
+
 pub fn remove(tab: BrowserTab, strip: Int) {
   tab.click("Remove strip {strip}")
   tab.click("Remove it")

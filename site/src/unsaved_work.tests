@@ -1,14 +1,24 @@
+// Saves that the browser refuses.
 import random
 import test_tabs { BrowserTab, css, open_tab }
+import ./deeds { Deed, act, draw_deed }
 import ./helpers {
-  acrid, answer, asked, asks_to_inspect, asks_to_spoil, change_to, dip, flawless, from_memory,
-  pass_over, pass_over_to, plant_save, record, stored_save, streaky, ticked,
+  acrid, alter_save, answer, asked, asks_to_inspect, asks_to_spoil, change_to, dip, flawless,
+  from_memory, pass_over, pass_over_to, plant_save, record, remove, stored_save, streaky, ticked,
 }
 
 with test_tabs
 
 fn says_unsaved(tab: BrowserTab) -> Bool {
   tab.screen().contains("Your changes couldn't be saved on this device.")
+}
+
+fn warns_of_taste(tab: BrowserTab) -> Bool {
+  tab.count(css(".lost-slip"), showing: "may be missing its latest strips, and any bad taste") == 1
+}
+
+fn has_notice(tab: BrowserTab) -> Bool {
+  tab.texts(css(".lost-slip strong")) == ["The latest slip couldn't be saved or read."]
 }
 
 // A first visit, where she has chosen White and then made ticks that couldn't be saved.
@@ -25,6 +35,145 @@ fn open_with_unsaved(ticks: [Str]) -> BrowserTab {
 fn open_beside(first: BrowserTab) -> BrowserTab {
   first.set_storage_full(false)
   open_tab("/")
+}
+
+// One tab, whose work is saved later or dropped by a reload.
+
+test "the slip still works when nothing can be saved" {
+  tab = open_tab("/")
+  tab.set_storage_full(true)
+  answer(tab, ["On a cool bench", "Late"])
+  expect ticked(tab) == ["On a cool bench", "Late"]
+  expect says_unsaved(tab)
+}
+
+test "a strip that was broken while saves were refused stays broken after a reload" {
+  tab = open_tab("/")
+  saved_ticks = each(2, 0)
+  pass_over(tab, saved_ticks)
+  tab.set_storage_full(true)
+  pass_over_to(tab, :snap)
+  tab.set_storage_full(each(true, false))
+  tab.reload()
+  tab.reload()
+  expect ticked(tab).size == saved_ticks
+  pass_over_to(tab, :shine)
+  expect asked(tab) == ["How did it take the light?", from_memory]
+  expect tab.count(css(".lost-slip")) == 1
+}
+
+test "a whole strip can still be inspected after a refused save and a reload" {
+  tab = open_tab("/")
+  tab.set_storage_full(true)
+  if each(true, false) {
+    pass_over_to(tab, :snap)
+    dip(tab)
+  }
+
+  pass_over_to(tab, :touch)
+  tab.reload()
+  expect asks_to_inspect(tab) and tab.count(css(".lost-slip, .from-memory")) == 0
+}
+
+test "a record that was saved outlasts a refused save, and isn't said to be gone" {
+  tab = open_tab("/")
+  answer(tab, acrid)
+  dip(tab)
+  tab.set_storage_full(true)
+  pass_over_to(tab, :touch)
+  expect tab.address() == "/"
+  pass_over_to(tab, :snap)
+  tab.reload()
+  expect record(tab) == ["Strip 1 | Scorching | Not certain | Burnt | Nothing"]
+  expect tab.is_visible(css(".lost-slip")) and not tab.screen().contains("record is gone")
+}
+
+test "a bad taste that couldn't be saved isn't lost without a notice" {
+  tab = open_tab("/")
+  dip(tab)
+  tab.set_storage_full(true)
+  answer(tab, acrid)
+  dip(tab)
+  dip(tab)
+  expect record(tab).size == 3
+  tab.reload()
+  expect record(tab).size == 1
+  expect tab.has_text(css(".lost-slip"), "may be missing its latest strips, and any bad taste")
+}
+
+test "an unsaved doubt that a removal has brought back isn't lost without a notice" {
+  tab = open_tab("/")
+  dip(tab)
+  tab.set_storage_full(true)
+  for ticks in [acrid[..], streaky[..]] {
+    answer(tab, ticks)
+    dip(tab)
+  }
+
+  remove(tab, 3)
+  tab.reload()
+  expect record(tab).size == 1
+  expect tab.has_text(css(".lost-slip"), "may be missing its latest strips, and any bad taste")
+}
+
+test "a removal that couldn't be saved says so, and doesn't mend a spoiled strip" {
+  tab = open_tab("/")
+  dip(tab)
+  answer(tab, acrid)
+  dip(tab)
+  tab.set_storage_full(true)
+  pass_over_to(tab, :snap)
+  remove(tab, 1)
+  expect record(tab).size == 1
+  expect says_unsaved(tab)
+  tab.reload()
+  expect record(tab).size == 2 and asked(tab).last() == from_memory
+}
+
+test "once there's room, the next change saves the unsaved work too, and its mark goes" {
+  tab = open_with_unsaved(acrid)
+  expect tab.address() == "/#bad-taste-1"
+  tab.set_storage_full(false)
+  tab.click("Milk")
+  expect tab.address() == "/"
+  tab.reload()
+  expect ticked(tab).join(", ") == acrid.join(", ")
+  expect tab.texts(css(".lost-slip, .condition")) == ["broken and tasted"]
+}
+
+test "after a new bowl that couldn't be saved, a reload shows the last bowl with no notice" {
+  tab = open_tab("/")
+  answer(tab, acrid)
+  dip(tab)
+  tab.set_storage_full(true)
+  dip(tab, after: "This is a new bowl")
+  expect tab.texts(css(".serial")) == ["No. 0003"] and record(tab).is_empty()
+  tab.reload()
+  expect tab.texts(css(".serial, .lost-slip, .condition")) == ["No. 0002", "still whole"]
+  expect record(tab) == ["Strip 1 | Scorching | Not certain | Burnt | Nothing"]
+}
+
+// Two tabs, where one's save drops the other's work.
+
+test "unsaved wear isn't put on a fresh strip that another tab starts" {
+  (first, second) = (open_tab("/"), open_tab("/"))
+  first.set_storage_full(true)
+  pass_over_to(first, :snap)
+  first.set_storage_full(false)
+  dip(second)
+  first.reload()
+  expect asks_to_inspect(first) and asks_to_inspect(second)
+}
+
+test "unsaved wear outlasts a save that this tab didn't hear of" {
+  tab = open_tab("/")
+  pass_over_to(tab, :shine)
+  tab.set_storage_full(true)
+  pass_over_to(tab, :snap)
+  tab.set_storage_full(false)
+  alter_save(tab, "dark", "milk", is_heard: false)
+  change_to(tab, "Thin and level")
+  expect asked(tab) == ["How did it take the light?", from_memory]
 }
 
 test "after a refused save, a tab takes another's burnt strip, and saves again" {
@@ -94,10 +243,6 @@ test "a tab that can't save still goes by a bad taste that it didn't hear of" {
   expect asked(tab).first() == "How does it melt?" and record(tab) == record(elsewhere)
 }
 
-fn warns_of_taste(tab: BrowserTab) -> Bool {
-  tab.count(css(".lost-slip"), showing: "may be missing its latest strips, and any bad taste") == 1
-}
-
 test "a bad taste that's dropped for another tab's fresh strip is reported until she dips" {
   first = open_with_unsaved(acrid)
   if each(true, false) { dip(first) }
@@ -161,10 +306,6 @@ test "the notice outlasts a save that never heard of it" {
   expect tab.texts(css(".serial")) == ["No. 0002"] and warns_of_taste(tab)
 }
 
-fn has_notice(tab: BrowserTab) -> Bool {
-  tab.texts(css(".lost-slip strong")) == ["The latest slip couldn't be saved or read."]
-}
-
 test "a spoiled mark concerns the strips up to its number, and a bad taste's concerns any" {
   first = open_tab("/")
   for _ in 0..2 { dip(first) }
@@ -179,49 +320,38 @@ test "a spoiled mark concerns the strips up to its number, and a bad taste's con
   expect has_notice(fourth) and fourth.texts(css(".serial")) == ["No. 0004"]
 }
 
-test "once there's room, the next change saves the unsaved work too, and its mark goes" {
-  tab = open_with_unsaved(acrid)
-  expect tab.address() == "/#bad-taste-1"
-  tab.set_storage_full(false)
-  tab.click("Milk")
-  expect tab.address() == "/"
-  tab.reload()
-  expect ticked(tab).join(", ") == acrid.join(", ")
-  expect tab.texts(css(".lost-slip, .condition")) == ["broken and tasted"]
-}
+// Random runs.
 
-test "after a new bowl that couldn't be saved, a reload shows the last bowl with no notice" {
-  tab = open_tab("/")
-  answer(tab, acrid)
-  dip(tab)
-  tab.set_storage_full(true)
-  dip(tab, after: "This is a new bowl")
-  expect tab.texts(css(".serial")) == ["No. 0003"] and record(tab).is_empty()
-  tab.reload()
-  expect tab.texts(css(".serial, .lost-slip, .condition")) == ["No. 0002", "still whole"]
-  expect record(tab) == ["Strip 1 | Scorching | Not certain | Burnt | Nothing"]
+test "whichever saves are refused, a tab that has spoiled a strip never asks to inspect it" {
+  set_time_limit(120s)
+  (tab, other) = (open_tab("/"), open_tab("/"))
+  var rng = random.new(each(1, 2, 3, 4)), is_spoiled = false
+  for _ in 0..40 {
+    tab.set_storage_full(rng.below(3) > 0)
+    deed = draw_deed(edit rng)
+    act(tab, deed, pick: rng.below(100))
+    if deed == :dip {
+      is_spoiled = false
+      expect asks_to_inspect(tab) and tab.address() == "/"
+    }
+
+    if asks_to_spoil(tab) { is_spoiled = true }
+    expect not (is_spoiled and asks_to_inspect(tab))
+
+    // Either of these brings back whatever was last saved.
+    match rng.below(4) {
+      0 => tab.reload()
+      1 => act(other, :switch_chocolate)
+      else => {}
+    }
+
+    expect not (is_spoiled and asks_to_inspect(tab))
+  }
 }
 
 // What a tab has done since it last agreed with what's saved. A strip is known by the step at which
 // it was dipped, since two can have the same number.
 data Notes { strip: Int = -1, spoiled: List<Int> = [] }
-
-type Deed = tick | spoil | burn | dip | choose | reload
-
-// Every deed but a reload changes the slip.
-fn act(tab: BrowserTab, deed: Deed) {
-  match deed {
-    :dip => dip(tab)
-    :reload => tab.reload()
-    :tick if not asked(tab).is_empty() => pass_over(tab, 1)
-    :spoil if ticked(tab).size < 5 => pass_over_to(tab, :rub)
-    :burn if not asked(tab).is_empty() => {
-      pass_over_to(tab, :melt)
-      answer(tab, ["Burnt"])
-    }
-    else => tab.click(if tab.is_checked("White") { "Dark" } else { "White" })
-  }
-}
 
 fn slip_in(tab: BrowserTab) -> List<Text> {
   tab.texts(css(".serial, .hold, .lost-slip, .method, [aria-pressed=true] b, #this-bowl td"))
@@ -235,7 +365,7 @@ test "whichever saves are refused in two tabs, each save reaches both, and mends
   for step in 0..30 {
     (acting, is_full) = (rng.below(2), rng.below(3) > 0)
     (tab, other) = (tabs[acting], tabs[1 - acting])
-    deed = [Deed.tick, :spoil, :dip, :choose, :reload][rng.below(5)]
+    deed = [Deed.pass_one, :spoil, :dip, :switch_chocolate, :reload][rng.below(5)]
     tab.set_storage_full(is_full)
     act(tab, deed)
     if deed == :dip { notes[acting].strip = step }
@@ -262,7 +392,7 @@ test "however a tab drops an unsaved bad taste, it says so until she starts a fr
   for _ in 0..30 {
     (acting, is_full) = (rng.below(2), rng.below(3) > 0)
     (tab, other) = (tabs[acting], 1 - acting)
-    deed = [Deed.burn, :burn, :dip, :dip, :choose, :reload][rng.below(6)]
+    deed = [Deed.burn, :burn, :dip, :dip, :switch_chocolate, :reload][rng.below(6)]
     (stored, ticks) = (stored_save(tab), ticked(tab))
     tab.set_storage_full(is_full)
     act(tab, deed)
