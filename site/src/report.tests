@@ -1,5 +1,8 @@
 import test_tabs { BrowserTab, css, open_tab }
-import ./helpers { answer, asked, change_to, damp, pass_over, pass_over_all, pass_over_to, verdict }
+import ./helpers {
+  acrid, answer, asked, change_to, damp, flawless, pass_over, pass_over_all, pass_over_to, streaky,
+  verdict,
+}
 
 with test_tabs
 
@@ -10,6 +13,15 @@ const taste_first =
 
 const fridge_caution =
   "A fridge can flatter a strip, so set one on the bench before you use the bowl."
+
+const no_fault_seen = "This strip showed no fault, but that doesn't prove the bowl."
+
+// The caption, the headline and the explanation of a cause that stands alone, and any caution.
+fn heading(tab: BrowserTab) -> List<Text> { tab.texts(css("#finding hgroup > *")) }
+
+fn vouches_for_the_bowl(tab: BrowserTab) -> Bool {
+  ["Passed", "The chocolate is in temper", "Use it now."].any(words => tab.screen().contains(words))
+}
 
 test "a dull, streaked strip is short of seed, and is never rubbed or broken" {
   tab = open_tab("/")
@@ -29,8 +41,7 @@ test "a dull, streaked strip is short of seed, and is never rubbed or broken" {
 
 test "good chocolate is passed" {
   tab = open_tab("/")
-  answer(tab, ["On a cool bench", "On time", "Thin and level", "Even shine", "One even colour"])
-  answer(tab, ["Dry and hard", "Smooth", "Sharp snap"])
+  answer(tab, flawless)
   expect verdict(tab) == ["Nothing wrong", "No need"]
 }
 
@@ -47,7 +58,7 @@ test "a bowl with water in it can't be tempered again" {
 
 test "when several causes remain, each is shown with its remedy" {
   tab = open_tab("/")
-  answer(tab, ["On a cool bench", "Very late", "One even colour", "Soft or melting", "Greasy"])
+  answer(tab, acrid[..5])
   pass_over(tab, 2)
   expect verdict(tab) == ["2 causes remain", "Not certain"]
   expect tab.texts(css("#finding h4")) == ["Overheating", "Stray fat or oil"]
@@ -99,8 +110,7 @@ test "answers that disagree get the nearest causes, and what counts against each
 
 test "if Nothing wrong only comes nearest, she's told not to use the bowl yet" {
   tab = open_tab("/")
-  answer(tab, ["On a cool bench", "On time", "Thin and level", "Even shine", "One even colour"])
-  answer(tab, ["Dry and hard", "Smooth", "Can't tell", "Burnt"])
+  answer(tab, flawless[..7] + ["Can't tell", "Burnt"])
   expect verdict(tab) == ["No one cause fits every answer", "Not certain"]
   expect tab.texts(css("#finding h4")) == ["Scorching"]
   change_to(tab, "Gone at once")
@@ -116,15 +126,6 @@ test "if Nothing wrong only comes nearest, she's told not to use the bowl yet" {
 test "while a fault stands beside Nothing wrong, she's told not to use the bowl yet" {
   tab = open_tab("/")
   pass_over_all(tab)
-  expect tab.texts(css("article li")).first() == "Don't use it until a fresh strip has passed."
-}
-
-test "a flawless strip that may have been chilled doesn't clear the bowl for use" {
-  tab = open_tab("/")
-  answer(tab, [each("Fridge or damp air", "Can't tell")])
-  answer(tab, ["Thin and level", "Even shine", "One even colour"])
-  answer(tab, ["Dry and hard", "Smooth", "Sharp snap", "Slow and creamy"])
-  expect tab.has_text(css(".caution"), "set one on the bench before you use the bowl")
   expect tab.texts(css("article li")).first() == "Don't use it until a fresh strip has passed."
 }
 
@@ -207,12 +208,9 @@ test "a hard strip that is known not to be chilled has enough crystals" {
 
 test "a strip from the fridge only passes once it has melted well, and comes with a caution" {
   tab = open_tab("/")
-  sound = [
-    "Thin and level", "Even shine", "One even colour", "Dry and hard", "Smooth", "Sharp snap",
-  ]
   for (place, cautions) in [("Fridge or damp air", 1), ("Somewhere warm", 0)] {
     change_to(tab, place)
-    answer(tab, sound)
+    answer(tab, flawless[2..])
     if place == "Fridge or damp air" { answer(tab, ["Slow and creamy"]) }
     expect verdict(tab) == ["Nothing wrong", "No need"] and tab.count(css(".caution")) == cautions
   }
@@ -258,7 +256,7 @@ test "a ruinous cause that only comes nearest has to be confirmed by taste" {
 
 test "a ruinous cause that stands beside a harmless one has to be confirmed by taste" {
   tab = open_tab("/")
-  answer(tab, ["On a cool bench", "Very late", "One even colour", "Soft or melting", "Greasy"])
+  answer(tab, acrid[..5])
   pass_over(tab, 2)
   expect tab.texts(css("article:has(.lost) li"))[..2]
     == [taste_first, "Add no more seed, since it would be wasted."]
@@ -266,16 +264,10 @@ test "a ruinous cause that stands beside a harmless one has to be confirmed by t
   expect tab.texts(css("article li")).first() == "Add no more seed, since it would be wasted."
 }
 
-// A strip that never set, up to the melt.
-const unset: List<Str> = [
-  "On a cool bench", "Very late", "One even colour", "Soft or melting", "Greasy", "Bends",
-]
-
 test "a bad taste outranks every answer that disagrees with it" {
   (taste, cause) = each(("Burnt", "Scorching"), ("Gritty", "Moisture in the bowl"))
   tab = open_tab("/")
-  answer(tab, unset)
-  answer(tab, ["Burnt"])
+  answer(tab, acrid)
   change_to(tab, taste)
   expect verdict(tab) == ["No one cause fits every answer", "Not certain"]
   expect tab.texts(css(".taste-first, #finding h4")) == [keep_the_bowl, cause]
@@ -292,8 +284,7 @@ test "a bad taste outranks every answer that disagrees with it" {
 
 test "an oily taste outranks the look of the strip" {
   tab = open_tab("/")
-  answer(tab, ["On a cool bench", "Late", "Thin and level", "Dull in places", "Pale streaks"])
-  answer(tab, ["Soft or melting", "Greasy", "Soft break", "Oily or waxy"])
+  answer(tab, streaky[..8] + ["Oily or waxy"])
   expect verdict(tab) == ["No one cause fits every answer", "Not certain"]
   expect tab.texts(css(".taste-first, #finding h4")) == [keep_the_bowl, "Stray fat or oil"]
   expect tab.texts(css(".against"))
@@ -302,8 +293,7 @@ test "an oily taste outranks the look of the strip" {
 
 test "a bad taste that fits every other answer needs no second tasting" {
   tab = open_tab("/")
-  answer(tab, unset)
-  answer(tab, ["Burnt"])
+  answer(tab, acrid)
   change_to(tab, "Oily or waxy")
   expect verdict(tab) == ["Stray fat or oil", "No"]
   expect not tab.screen().contains("taste a fresh strip")
@@ -311,8 +301,7 @@ test "a bad taste that fits every other answer needs no second tasting" {
 
 test "a clean melt doesn't outrank the other answers" {
   tab = open_tab("/")
-  answer(tab, unset)
-  answer(tab, ["Burnt"])
+  answer(tab, acrid)
   change_to(tab, "Slow and creamy")
   expect verdict(tab) == ["No one cause fits every answer", "Not certain"]
   expect tab.texts(css(".taste-first, #finding h4"))
@@ -321,25 +310,11 @@ test "a clean melt doesn't outrank the other answers" {
   expect not tab.screen().contains("The taste counts most")
 }
 
-const no_fault_seen = "This strip showed no fault, but that doesn't prove the bowl."
-
-// The caption, the headline and the explanation of a cause that stands alone, and any caution.
-fn heading(tab: BrowserTab) -> List<Text> { tab.texts(css("#finding hgroup > *")) }
-
-fn vouches_for_the_bowl(tab: BrowserTab) -> Bool {
-  ["Passed", "The chocolate is in temper", "Use it now."].any(words => tab.screen().contains(words))
-}
-
-// A strip without a fault, from the coat to the snap.
-const flawless: List<Str> = [
-  "Thin and level", "Even shine", "One even colour", "Dry and hard", "Smooth", "Sharp snap",
-]
-
 test "a flawless strip that wasn't chilled has passed, and the bowl can be used" {
   tab = open_tab("/")
   answer(tab, [each("Somewhere warm", "On a cool bench")])
   pass_over_to(tab, :coat)
-  answer(tab, flawless)
+  answer(tab, flawless[2..])
   expect heading(tab) == [
     "Passed",
     "Nothing wrong",
@@ -351,8 +326,7 @@ test "a flawless strip that wasn't chilled has passed, and the bowl can be used"
 test "a flawless strip that may have been chilled hasn't passed" {
   tab = open_tab("/")
   answer(tab, [each("Can't tell", "Fridge or damp air")])
-  answer(tab, flawless)
-  answer(tab, ["Slow and creamy"])
+  answer(tab, flawless[2..] + ["Slow and creamy"])
   expect heading(tab) == ["No fault seen", "Nothing wrong", no_fault_seen, fridge_caution]
   expect verdict(tab) == ["Nothing wrong", "No need"] and not vouches_for_the_bowl(tab)
   expect tab.texts(css("article li")).first() == "Don't use it until a fresh strip has passed."
@@ -369,8 +343,7 @@ test "the chocolate isn't said to be in temper while a fault stands beside Nothi
 test "if Nothing wrong only comes nearest, the bowl only may be in temper" {
   tab = open_tab("/")
   answer(tab, ["Somewhere warm"])
-  answer(tab, flawless[..5])
-  answer(tab, ["Crumbles"])
+  answer(tab, flawless[2..7] + ["Crumbles"])
   expect tab.texts(css("article header > *"))[..3]
     == ["Nothing wrong", "The bowl may be in temper.", "Doesn't fit No. 8: Crumbles"]
   expect not vouches_for_the_bowl(tab)
