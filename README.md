@@ -1,259 +1,262 @@
 # Chocolate Test Strip Key
 
-An inspection slip that finds a tempering fault from one test strip. It asks how the strip set and
-looks, then how it feels, and only at the end how it snaps and melts.
+This web page helps you find out why a bowl of chocolate hasn't tempered. You dip one strip of baking
+paper, let it set, and tick what you find on an inspection slip. The slip asks how the strip set and
+looks, then how it feels, and only at the end how it snaps and melts, so that no check spoils the
+evidence for a later one. When it's finished, it names the likely fault, tells you what to do with the
+bowl now, and says whether the chocolate can be tempered again.
 
-Choose your chocolate, and tick what you find. Causes are ruled through in the margin, and a wide
-window shows the answer that did it. The finished slip names the likely fault, says what to do with
-the bowl now, and is stamped with whether the chocolate can be tempered again. Tick another box to
-change an answer, or press **New strip** to say what you did to the bowl and start again. The slip
-lists the bowl's earlier strips at its foot, and **Remove** takes out a line that's there by mistake.
-The slip is kept in your browser, and can be printed.
+## Opening it
 
-It's written in Stet, whose pages are experimental, and has only been tried in Chromium. It has no
-server of its own, and any static host will do. These need Node 22.15 or later:
+You need Stet, and Node 22.15 or later. Run `stet run --watch` in this folder, and open the address that
+it prints, which is normally http://127.0.0.1:8080.
 
-    stet run --watch     # serves the page
-    stet test            # runs the tests, a few of them in Chromium
-    stet test --scripts  # also kills a real Chromium, to see what it has kept
-    stet prove           # proves the claims
-    stet release         # writes the site to site/dist
+To share the page, run `stet release`, which writes it to site/dist. **A release has to be hosted, and
+doesn't open from a file.** Any static host will do, since the page has no server of its own and keeps
+your slip in your browser.
 
-## What the owner has settled
+## One strip, from start to finish
 
-1. **"Can't tell" at the first question allows for a fridge** (rule 7), though it breaks more strips.
-2. **Once no cause fits, the slip stops** (rule 8). A tick may be wrong, and you need the strip to
-   look again. It only goes on to the melt after an earlier bad taste (rules 13 and 14).
-3. **A bad taste outranks the other answers** (rule 9).
-4. **A browser that can't save doesn't make every new tab ask from memory,** and storage that's erased
-   while the page is closed looks like a first visit (rule 1).
-5. **"Fridge or damp air" is one box,** so a strip from damp air gets the allowance for cold too.
-6. **Too little seed and Overheating may remain together** after a chilled strip.
-7. **"Can't tell" replaces a cleared bad taste,** since it answers the melt again (rule 14). So a strip
-   that once tasted burnt can pass if its other ticks are changed to flawless.
-8. **A doubt that the browser refused to save doesn't outlast a reload.** The slip only warns that a
-   bad taste may be missing (see "When the slip can't be kept").
-9. **A removal never ends a doubt** (rule 15). One more tasted strip costs less than a spoiled batch.
-10. **A needless warning is better than a missing one** (rule 17).
+Suppose that your milk chocolate has set slowly, and looks dull and streaked. On your first visit, the
+margin lists ten possible causes. Choose **Milk**, and tick these boxes as the questions come. Each
+tick rules some causes through, and a wide window shows the answer that did it.
 
-## The rules, and what's proved
+| The slip asks | You tick | The margin then says |
+|-|-|-|
+| Where did the strip set? | On a cool bench | 8 of 10 left |
+| How soon did it lose its wet look? | Late | 5 of 10 left |
+| How does the coat lie? | Thin and level | 3 of 10 left |
+| How does it take the light? | Dull all over | 2 of 10 left |
+| Are there any marks on it? | Pale streaks | 1 of 10 left |
 
-The proofs are about the functions behind the page, and about when the page may change what's saved.
-Three things are only tested, for every rule: that those functions get the box or choice that you
-picked, that the page shows what they decide in the right words, and that the slip is kept across
-reloads and shared between tabs (rules 16 and 17).
+The slip needs no more checks, so your strip is "still whole". Its finding is **Too little seed**, and
+its stamp answers "Temper again?" with **Yes**. It tells you what to do with the bowl now:
+
+1. Bring the bowl to 29–30 °C (84–86 °F).
+2. Stir in finely grated tempered chocolate, about 10 g for every 500 g.
+3. Keep stirring until it's smooth, and then dip a fresh strip.
+
+When you've done that, press **Test a fresh strip**, choose **Remedy for Too little seed**, and press
+**I've dipped it**. You get a blank slip, No. 0002, with strip 1 listed at its foot under "This bowl".
+
+You can tick another box to change an answer, print a finished slip, or press **New strip** at any time.
+
+## What is proved, and what is only tested
+
+Stet proves that the functions behind the page keep these promises, whatever you tick:
+
+- You're never asked to inspect a surface after being told to rub or break it.
+- "Can't tell" eliminates nothing, the finding names every cause that remains, and changing an answer
+  clears only the answers after it.
+- A bowl is never stamped "No" unless you tasted something wrong, and never passed with a defect ticked.
+- Once the record has a strip that tasted wrong, the bowl isn't passed until a later one melts cleanly.
+
+It's only tested that those functions get the box that you picked, and that the page shows what they
+decide in the right words. So is keeping the slip through reloads, second tabs, full storage and a
+killed browser, and so are the remedies, temperatures, drawings and layout.
+
+The proofs take as given the key, which is the table of the signs that each cause can show. It's common
+kitchen knowledge, and hasn't been tried against real strips.
+
+## The rules
 
 A *bad taste* is a melt of "Oily or waxy", "Gritty" or "Burnt", and a *clean melt* is "Slow and creamy"
 or "Gone at once". The *ruinous* causes can't be tempered again: Stray fat or oil, Moisture in the bowl
-and Scorching. A cause *stands* until it's ruled through. The *stamp* answers "Temper again?"
+and Scorching. A cause *stands* until it's ruled through in the margin. The *record* is the list of the
+bowl's earlier strips. A dagger (†) marks what the owner has settled.
 
-1. **You're never asked to inspect a surface after being told to rub or break it.** If you go back,
-   the earlier checks are asked from memory. *Proved:* answers are only taken in the order of the
-   checks, and once the rub, the snap or the melt has been shown, every earlier check says "From
-   memory only" in place of its instruction, whatever is ticked next. The first time through, no
-   check is asked from memory.
-   - **Only "I've dipped it" gives you a whole strip again.** *Proved:* no tick, removal or choice of
-     chocolate does. The page starts a fresh strip only when a reply button sends "I've dipped it",
-     and it saves in just one place. That relies on Stet's experimental model of a page. *Tested:* that
-     those buttons are in the dialog and show the words that they send, and that saving never mends
-     a strip.
-   - **If a slip is lost, its strip counts as used up.** *Proved:* a saved slip that can't be read is
-     replaced by one that asks everything but the melt from memory. *Checked on every read:* that the
-     answers are in order, and that the strip is at least as spoiled as they imply. *Tested:*
-     which saves are refused as unreadable, and that the page notices a slip that's erased while it's
-     open, or a spoiled strip that couldn't be saved.
-2. **"Can't tell" eliminates nothing.** *Proved,* and so are these: with your other ticks the same,
-   it leaves standing every cause that any other answer to that check would, and a cause stands
-   exactly when the key says that it can show every sign that's ticked.
-3. **If several causes remain, the slip shows them all.** *Proved:* while any cause stands, the
-   finding is exactly those that do, in the margin's order.
-4. **Changing an answer clears only the answers after it.** *Proved,* and ticking the same box again
-   changes nothing.
-5. **The stamp agrees with the causes.** *Proved:* it's "No" just when only ruinous causes remain and
-   the strip tasted bad. It's "Yes" or "No need" just when causes remain and none is ruinous. Otherwise
-   it's "Not certain". Rule 13 makes two exceptions after an earlier strip's bad taste: the same taste
-   again is always "No", and "Can't tell" at the melt is always "Not certain".
-6. **A good bowl isn't lightly written off, nor a bad one passed.** If only ruinous causes remain
-   and you couldn't judge the melt, the slip names them all, but says to keep the bowl and taste a
-   fresh strip before you follow their remedies. *Proved:* the stamp is never "No" unless you tasted
-   something wrong. A slip only ends with a ruinous cause standing if the melt was asked and wasn't
-   clean. "Nothing wrong" stands just when no defect is ticked.
-   - *Proved:* the slip says "Use it now." just when "Nothing wrong" stands alone, the strip can't have
-     been chilled (rule 7), and no earlier bad taste is still in question (rule 13). It says "Passed"
-     and "The chocolate is in temper" just then too. *Tested:* otherwise "Nothing wrong" is never
-     captioned better than "No fault seen", and says to wait until a fresh strip has passed.
-   - *Proved:* a remedy for a ruinous cause begins by telling you to keep the bowl and taste a fresh
-     strip, unless you've tasted that very fault, or the finding already gives that advice at its top.
-7. **A strip that may have been chilled tells less,** since cold makes any chocolate firm. After
-   "Fridge or damp air", or "Can't tell" at the first question, "Dry and hard", "Smooth" and "Sharp
-   snap" rule out none of Too little seed, Overheating and Stray fat or oil, so more strips get
-   broken. *Proved:* those answers are then never held against those causes, and each is in the
-   finding unless another answer rules it out. *Tested:* that they count as usual after the other two
-   places, and that the finding has the caution about the fridge unless it's stamped "No".
-8. **A check that wouldn't help choose a cause is skipped,** so the strip may survive. *Proved:* a
-   check is needed just when one of its answers would rule out one remaining cause and keep another.
-   There are two exceptions: the melt is always needed while a ruinous cause stands, and the setting
-   time is only needed after "On a cool bench".
-   - *Proved:* the slip asks the needed checks in order, and no tick or change makes it miss one. A
-     slip that was saved under an older key may already have missed one.
-   - *Proved:* a check is only called no help if it couldn't tell apart the causes that would be named
-     at that point. Once no cause fits, the rest are marked "Not asked".
-   - Rules 13 and 14 add the melt, even if no cause fits. That an unneeded melt is asked at no other
-     time is only *tested*.
-9. **If no cause fits, a bad taste counts most, and otherwise the nearest causes are named.** What's
-   listed against a cause is *proved* to be just the answers that rule it out.
-   - *Proved:* after a bad taste, the finding names only the ruinous cause with that taste, and the
-     stamp is never "Yes" or "No need". If another answer doesn't fit that cause, the stamp is "Not
-     certain" and you're to taste a fresh strip first, unless an earlier one tasted the same (rule 13).
-     *Tested:* that its words say it won't temper again.
-   - *Proved:* without a bad taste, the finding names the causes with the fewest answers against them.
-     It also names the best of those that fit your last answer, so that answer is never ignored.
-     "Can't tell" at the melt doesn't count as the last.
-10. **A check is suggested for a fresh strip only if it could help.** *Proved:* the suggestions are
-    exactly the checks where you ticked "Can't tell" and that, on a strip from the bench, could rule
-    out one remaining cause and keep another. They're in the order of the checks.
-11. **"This bowl" lists the earlier strips, oldest first.** *Proved:* a fresh strip adds one line,
-    with the strip's number, the causes named and the stamp (or "Not finished"), any melt, and what
-    you did next. "This is a new bowl" empties the record, and no tick or choice of chocolate alters
-    it. A remedy is offered just for a fault that the finding names and that doesn't ruin the
-    chocolate. *Tested:* that the record is saved and printed, and that the strip numbers go on.
-    The record can be lost: see "When the slip can't be kept".
-    - **The record calls a strip passed just when its slip said "Passed".** *Proved:* a line's Finding
-      is "Nothing wrong (passed)" just when its slip said "Passed" as you dipped, and "Nothing wrong
-      (not passed)" for any other finished slip that named that cause alone. *Tested:* that lines which
-      older pages saved read the same way.
-12. **A remedy that has failed is marked as tried.** *Proved:* it counts as tried until a strip goes
-    into the record as "Passed" or you temper the bowl again, and its mark gives the latest strip that
-    it followed. "Try next" gives the remedy for the first untried cause, or if there's none, says to
-    temper again. It appears just when a finding stamped "Yes" names a tried cause and doesn't name
-    "Nothing wrong".
-    - Without "Try next", a finding with several causes says how to work through them. *Proved:* that
-      paragraph says "Begin there" just when none of them is marked as tried, and otherwise "Skip any
-      remedy that you've already tried." When it's shown is only *tested*.
-    - *Tested:* when "Try next" says to temper again, the curve is headed "Temper it again from the
-      start", without "If that fails".
-13. **A bad taste follows the bowl.** *Proved:* once the record has a strip that tasted wrong, no slip
-    says "Passed" or "Use it now.", or is stamped "Yes" or "No need", until a later strip has melted
-    cleanly. The bowl is *in doubt* just when the latest melt that you could judge in its record was
-    bad, and the slip then always ends with the melt.
-    - *Proved:* a clean melt, or another bad taste, is judged as if there were no doubt.
-    - *Proved:* the same bad taste is stamped "No", without the advice to taste a fresh strip.
-      *Tested:* that the headline drops its advice too, and says which strip tasted the same.
-    - *Proved:* after "Can't tell" the stamp is "Not certain", and nothing under "Afterwards" says
-      "unharmed" or "can be tempered again". *Tested:* the warning, the rest of the finding's words,
-      and that the causes are those of a slip that stopped before the melt.
-    - **Earlier strips never rule a cause out or bring one back.** *Proved:* the same ticks name the
-      same causes whatever the record holds, and the causes that stand go by the ticks alone (rule 2).
-14. **A bad taste can't be lost by changing an earlier answer.** *Proved:* that slip too always ends
-    with the melt. Until you answer it again, the cleared taste goes into the record as that strip's
-    melt. Any new answer to the melt replaces it, even "Can't tell", and the strip may then pass.
-    *Tested:* that tasting it again on the same strip doesn't count as a second strip's taste.
-15. **"Remove" takes out only the line that you named.** *Proved:* the page removes a line only after
-    "Remove it" on a question that gives its number. One line with that number and those words goes,
-    or none if it has already gone, and the rest keep their numbers, words and order. This slip keeps
-    its number, its ticks and the causes that stand in its margin. *Tested:* that each button names
-    its own line, that the line stays gone after a reload, that tried remedies and any doubt go by the
-    lines that are left, and that no other line goes when a second tab changes the record meanwhile.
-    - **A removal never ends a doubt** (rule 13). *Proved:* a removal is refused just when it would
-      end one, so only a line that tasted wrong is ever refused. Unless the record is lost, a doubt
-      ends only when a clean melt goes into the record, or you start a new bowl. *Tested:* that the
-      line's "Remove" says why it has to stay.
-    - Removing a clean melt can bring a doubt back. A slip that had ended without the melt then asks
-      for it (*tested*). Its strip counts as tasted, and the margin's rings go until it ends again.
-    - With no lines left, "This bowl" is hidden, unless it has a lost record to report. That's
-      *tested*, and so is that the buttons aren't printed.
-16. **What's saved outlasts a killed browser.** Within two seconds of reopening, the slip is as you left
-    it, if your last change came two seconds or more before the kill. That's only *tested*, by killing
-    Chromium, and so is that a slip which an older page saved opens as it was.
-17. **A saved slip outranks a tab's unsaved work.** When another tab saves, this one shows that slip,
-    drops its own unsaved work, and saves its next change if there's room. All of this rule is only
-    *tested*, with random runs of two tabs among the tests.
-    - If the dropped work had spoiled that strip, or an unsaved one after it, it's asked from memory.
-      A fresh strip from another tab is whole.
-    - **An unsaved bad taste is never dropped in silence,** by a reload or for another tab's slip. The
-      notice says that a bad taste may be missing, even if you had since changed that answer or tasted
-      a clean melt. It outlasts a reload, and goes with your next fresh strip. Until then, even a fresh
-      strip from another tab is asked from memory.
+### The questions
 
-These proofs take the key's table as given. *Proved* of the table: every cause can show some sign at
-each check, none hides behind another, and the melt tastes wrong just for the ruinous ones. Its 330
-cells are *tested* against a copy in key.tests that's arranged by sign. That catches a cell that
-changes by accident, but not one that was wrong from the start.
+1. **You're never asked to inspect a surface after being told to rub or break it.** The strip counts as
+   rubbed, broken or tasted as soon as that instruction is shown. If you go back, you can make that check
+   again, but the earlier ones say "From memory only".
+   - *Proved:* answers are taken in the order of the checks. Once the rub, the snap or the melt has been
+     shown, every earlier check is from memory, whatever is ticked next. The first time through, none is.
+   - *Proved:* no tick, removal or choice of chocolate mends the strip. The page starts a fresh one only
+     when a button sends "I've dipped it", and it saves in just one place. That relies on Stet's
+     experimental model of a page.
+   - *Tested:* the dialog's buttons show the words that they send, and saving never mends a strip.
+2. **A cause stands just when the key lets it show every sign that's ticked, so "Can't tell" eliminates
+   nothing.** *Proved,* and so is that "Can't tell" leaves standing every cause that any other answer to
+   that check would.
+   - *Proved* of the key: every cause can show some sign at each check, none hides behind another, and
+     the melt tastes wrong just for the ruinous ones.
+   - *Tested:* each cause can be the sole finding. The key's 330 cells match a copy in key.tests, which
+     catches a cell that changes by accident, but not one that was wrong from the start.
+3. **Changing an answer clears only the answers after it.** *Proved,* and so is that ticking the same box
+   again changes nothing. *Tested:* a cleared answer is marked "ticked before", which rules nothing out.
+4. **A strip that may have been chilled tells less,** since cold makes any chocolate firm. That's a strip
+   from "Fridge or damp air", which is one box†, or with "Can't tell" at the first question†. More of these
+   get broken, and Too little seed and Overheating may remain together†.
+   - *Proved:* "Dry and hard", "Smooth" and "Sharp snap" are then never held against Too little seed,
+     Overheating or Stray fat or oil, and each is in the finding unless another answer rules it out.
+   - *Tested:* those answers count as usual after the other two places. A chilled strip's finding has a
+     caution about the fridge, unless it's stamped "No".
+5. **A check that wouldn't help choose a cause is skipped,** so the strip may survive.
+   - *Proved:* a check is needed just when one of its answers would rule out one standing cause and keep
+     another. But the melt is always needed while a ruinous cause stands, and the setting time only after
+     "On a cool bench", since a fridge or a warm spot would skew it.
+   - *Proved:* the needed checks are asked in order, and no tick or change makes the slip miss one. A
+     check is only called no help if it couldn't tell apart the causes that would be named at that point.
+   - *Proved:* once no cause fits, the slip stops† and marks the rest "Not asked". A tick may be wrong, and
+     you need the strip to look again.
+   - Rules 13 and 14 add the melt, even if no cause fits. It's *tested* that nothing else does.
 
-It's only tested that each cause can be the sole finding, and so are the "ticked before" reminders,
-the remedies, temperatures, drawings and layout.
+### The finding
 
-The key itself is common kitchen knowledge, and hasn't been tried against real strips. It assumes one
-fault at a time. If your chocolate's packet gives other temperatures, go by those.
+6. **The finding names every cause that stands.** If none does, it says so, names those below, and lists
+   the answers against each.
+   - *Proved:* while any cause stands, the finding is exactly those, in the margin's order. What's listed
+     against a cause is just the answers that rule it out.
+   - *Proved:* a bad taste outranks the other answers†, so only the ruinous cause with that taste is named.
+     If another answer doesn't fit it, you're to taste a fresh strip first (but see rule 13). *Tested:*
+     its words say that it won't temper again.
+   - *Proved:* with no cause standing and no bad taste, it names the causes with the fewest answers
+     against them, and the best of those that fit your last answer. "Can't tell" at the melt doesn't count
+     as the last.
+7. **The stamp agrees with the causes.** *Proved:* it's "No" just when only ruinous causes stand and the
+   strip tasted bad. It's "Yes" or "No need" just when causes stand and none is ruinous. Otherwise it's
+   "Not certain". Rule 13 makes two exceptions.
+8. **A good bowl isn't lightly written off.** *Proved:* a slip only ends with a ruinous cause standing if
+   the melt was asked and wasn't clean. Unless you've tasted that very fault, you're told to keep the bowl
+   and taste a fresh strip before you follow its remedy. That's said at the top of the finding if only
+   ruinous causes stand, and otherwise as the remedy's first step.
+9. **A bad bowl isn't passed.** *Proved:* "Nothing wrong" stands just when no defect is ticked. The slip
+   says "Passed", "The chocolate is in temper" and "Use it now." just when that cause stands alone, the
+   strip can't have been chilled, and no earlier bad taste is still in question (rule 13). *Tested:*
+   otherwise it says "No fault seen" at best, and to wait until a fresh strip has passed.
+10. **A check is suggested for a fresh strip only if it could help.** *Proved:* the suggestions are exactly
+    the checks where you ticked "Can't tell" and that, on a strip from the bench, could rule out one
+    standing cause and keep another. They're in the order of the checks.
 
-### When the slip can't be kept
+### The bowl
 
-Rules 1 and 11 to 17 depend on what the browser saves, and have these limits.
+11. **"This bowl" lists the earlier strips, oldest first,** with each finding as it was shown.
+    - *Proved:* a fresh strip adds one line, with the strip's number, the causes and the stamp (or "Not
+      finished"), any melt, even "Can't tell", and what you did next. "This is a new bowl" empties the
+      record, and no tick or choice of chocolate alters it.
+    - *Proved:* a line says "Nothing wrong (passed)" just when its slip said "Passed" as you dipped, and
+      "Nothing wrong (not passed)" for any other finished slip that named that cause alone.
+    - *Proved:* you can say that you tried a remedy just for a named fault that isn't ruinous. *Tested:* if
+      another tab withdraws that finding while its remedy is picked, Nothing is picked.
+    - *Tested:* the record is printed, and the strip numbers go on from bowl to bowl. With no lines, "This
+      bowl" is hidden, unless it has a lost record to report.
+12. **A remedy that has failed is marked as tried.**
+    - *Proved:* it counts as tried until a strip goes into the record as "Passed" or you temper the bowl
+      again, and its mark gives the latest strip that it followed.
+    - *Proved:* "Try next" appears just when a finding stamped "Yes" names a tried cause, and doesn't name
+      "Nothing wrong". It gives the remedy for the first untried cause, or if there's none, says to temper
+      again. *Tested:* the curve's heading then drops its "If that fails".
+    - Without "Try next", a finding with several causes says how to work through them. *Proved:* it says
+      "Begin there" just when none is marked as tried, and otherwise "Skip any remedy that you've already
+      tried." When that paragraph is shown is only *tested*.
+13. **A bad taste follows the bowl.** The bowl is *in doubt* just when the latest melt that you could judge
+    in its record was bad, and the slip then always ends with the melt. That's *proved*, and so are these:
+    - No slip says "Passed" or "Use it now.", or is stamped "Yes" or "No need", until a later strip has
+      melted cleanly. A clean melt, or a different bad taste, is judged as if there were no doubt.
+    - The same bad taste is stamped "No", without the advice to taste a fresh strip. (It's only *tested*
+      that the headline drops its advice too, and says which strip tasted the same.)
+    - "Can't tell" at the melt is stamped "Not certain", and nothing under "Afterwards" says "unharmed" or
+      "can be tempered again". (It's only *tested* that there's a warning, that a cause which isn't ruinous
+      says "Not known until a strip melts cleanly.", that none says that the bowl may be fine, and that
+      the causes are those of a slip that stopped before the melt.)
+    - Earlier strips never rule a cause out or bring one back. The same ticks name the same causes.
+14. **A bad taste can't be lost by changing an earlier answer.**
+    - *Proved:* that slip too always ends with the melt, and until you answer it again, the cleared taste
+      goes into the record. Any new answer replaces it, even "Can't tell"†, and the strip may then pass.
+    - *Tested:* tasting it again on the same strip doesn't count as a second strip's taste. Changing the
+      melt itself corrects a bad taste, and doesn't count as clearing it. A clean melt that's been cleared
+      doesn't go into the record, so it ends no doubt.
+15. **"Remove" takes out only the line that you named, and never ends a doubt†.**
+    - *Proved:* a line is removed only after "Remove it" on a question that gives its number. One line with
+      that number and those words goes, or none if it has already gone, and the rest are unchanged. This
+      slip keeps its number, its ticks and the causes that stand.
+    - *Proved:* a removal is refused just when it would end a doubt, so only a line that tasted wrong is
+      ever refused. Unless the record is lost, only a clean melt in the record or a new bowl ends one.
+    - *Tested:* each button names its own line, says why if it has to stay, and isn't printed. Tried
+      remedies and any doubt go by the lines that are left, so removing a clean melt can bring a doubt
+      back, and a finished slip then asks for the melt. If another tab changes the record meanwhile, no
+      other line goes. If the line goes while its question is open, neither answer does anything.
 
-- **A slip that's unreadable or erased** loses its record, and so any doubt. Its notice says that the
-  record is gone, and so does "This bowl" until you start a new bowl. There's no notice if it was erased
-  while the page was closed. A slip that's been edited by hand is believed if it passes rule 1's checks.
-- **A killed browser** can lose its last two seconds of changes. It may show an older slip for a moment
-  as it reopens, and a tick in that moment is lost. If its storage was full until shortly before the
-  kill, it can come back full, and then stays on the older slip with no notice.
-- **If the browser refuses to save,** the page says so, and a reload or another tab's save undoes the
-  unsaved ticks, strips and removals. A dropped bad taste only brings the notice, so the bowl can then
-  pass untasted. Other tabs know nothing of unsaved work.
-- **That notice depends on the tab.** It adds `#spoiled-` or `#bad-taste-` and the saved strip's number
-  to its address. If the tab is closed or killed, and the page is opened without that mark, there's no
-  notice. A reload also forgets unsaved wear once you've started a fresh strip.
-- **Two tabs that save within a few milliseconds** of each other can lose one of the changes.
-- **A tab that still has an older version of the page open** should be reloaded. Once this version has
-  saved, that tab says that its slip is lost, and what you tick there reaches no other.
+### Keeping the slip
 
-### Other limits
+These rules are only *tested*, except where they say otherwise.
 
-The owner has left these as they are. REVIEWS.md has the ticks for each, as points 2 to 6, 8 and 9.
+16. **The slip and its record outlast a reload or a killed browser, and are the same in every tab.** After
+    a kill, they're back within two seconds of reopening. A slip that an older page saved keeps its ticks
+    and its record, and is judged by today's key. So it may go on to a further check, or mark one that it
+    missed "Not asked". A setting time that it already has after "Can't tell" still counts.
+17. **If a slip is lost, its strip counts as used up.** A slip that can't be read, or is erased while the
+    page is open, loses its ticks, its kind of chocolate, its record and so any doubt. A notice says so until
+    you start a fresh strip, and "This bowl" says so until you start a new bowl. *Proved:* an unreadable
+    slip is replaced by one that asks everything but the melt from memory. *Checked on every read:* the
+    answers are in order, and the strip is at least as spoiled as they imply.
+18. **If the browser refuses to save, the page says so and carries on,** and saves at the next change for
+    which there's room. Until then, a reload or another tab's save drops the unsaved ticks, strips and
+    removals, and the saved slip is shown. A needless warning is better than a missing one†, so:
+    - If the dropped work had spoiled the saved strip, or an unsaved one after it, the strip is asked from
+      memory, with a notice. A fresh strip from another tab is whole.
+    - If it had a bad taste, the notice says that one may be missing, even if you had since changed that
+      answer or tasted a clean melt. The notice outlasts a reload, and goes with your next fresh strip.
+      Until then, even a fresh strip from another tab is asked from memory.
+    - To remember this through a reload, the tab marks its address with the saved strip's number. An
+      address that ends in `#spoiled-3` has strips 1 to 3 asked from memory, and one that ends in
+      `#bad-taste-3` brings the notice on any strip, even if it comes from a bookmark or a link.
+
+## Limits
+
+Stet's pages are experimental, and this one has only been tried in Chromium. The key assumes one fault at
+a time. If your chocolate's packet gives other temperatures, go by those.
+
+These can happen in ordinary use:
 
 - A bowl that tasted burnt is called good for ganache, sauce or baking if its next strip tastes oily.
-- A removal that brings a doubt back gives no warning. It can take the margin's rings away, and have a
-  whole strip asked from memory.
+- A removal that brings a doubt back gives no warning. The strip then counts as tasted, even if it's
+  whole, so it's asked from memory, and the margin's rings go until the slip ends again.
 - Removing a bad taste, and then the clean melt that ended its doubt, lets the bowl pass untasted.
-- If a new bowl couldn't be saved, a reload can show the last bowl's "Passed" with no notice.
-- "This is a new bowl" erases the record, even a bad taste, and the dialog doesn't say so.
+- "This is a new bowl" erases even a bad taste from the record, and the dialog doesn't say so.
 - After a strip that's started by accident, the last finding can't be brought back, and the remedy that
   you then try can't be recorded.
-- The released page doesn't open from a file. It has to be hosted.
 
-## Where the brief was silent
+These come from what the browser keeps:
 
-- The setting time is only asked for after a cool bench, since a fridge or a warm spot would skew it.
-- The strip counts as rubbed or broken as soon as that instruction is shown. The furthest check that
-  you reached can be made again, but none before it that it would have spoiled.
-- A cleared answer is marked "ticked before", as the evidence may be gone. That rules nothing out.
-- A saved slip keeps its ticks, and is judged by today's key. So it may go on to a further check, or
-  mark an earlier one "Not asked". A setting time that it already has after "Can't tell" still counts.
-- If the saved slip can't be read, or is erased while the page is open, its ticks and the kind of
-  chocolate are lost. The slip says so until you start a new strip.
-- The record keeps each finding as it was shown, and lists "Can't tell" as a melt.
-- Changing the melt itself corrects a bad taste, and doesn't count as clearing it. A clean melt that's
-  been cleared doesn't go into the record, so it doesn't end a doubt.
-- While a doubt stays, "Afterwards" says "Not known until a strip melts cleanly.", and Room too warm
-  and Condensation don't say that the bowl may be fine.
-- If another tab withdraws a finding while its remedy is picked in the dialog, Nothing is picked.
-- If a line goes while its question is open, the question stays, and neither answer does anything.
-- A bookmark or link that ends in `#spoiled-3` has strips 1 to 3 asked from memory. One that ends in
-  `#bad-taste-3` brings the notice on any strip.
-- The checks that are suggested for a fresh strip suppose that it will set on the bench.
-- If the answers rule out every cause, the slip says so, and lists what's against each that it names.
+- Storage that's erased while the page is closed looks like a first visit†. A slip that's been edited by
+  hand is believed if it passes rule 17's checks.
+- A killed browser can lose its last two seconds of changes. It may show an older slip for a moment as it
+  reopens, and a tick in that moment is lost. If its storage was full until shortly before the kill, it
+  can come back full, and then stays on the older slip with no notice.
+- A dropped bad taste brings only the notice, and not the doubt†, so the bowl can then pass untasted.
+- Other tabs know nothing of unsaved work, and a new one doesn't ask from memory just because the browser
+  can't save†. So if a tab with such work is closed or killed, and the page is opened without the
+  address's mark, there's no notice.
+- A reload forgets unsaved wear once you've started a fresh strip. If a new bowl couldn't be saved, a
+  reload can show the last bowl's "Passed" with no notice.
+- Two tabs that save within a few milliseconds of each other can lose one of the changes.
+- A tab that still has an older version of the page open should be reloaded. Once this version has saved,
+  that tab may say that its slip is lost, and what you tick there then reaches no other.
 
 ## The code
 
-It's all in site/src, apart from the script in test/ that kills the browser.
+    stet test            # runs the tests, a few of them in Chromium
+    stet test --scripts  # also kills a real Chromium, by the script in test/
+    stet prove           # proves the claims
 
-| | |
+The code is in site/src. Each module imports only those that come before it here, so you can read them in
+this order. The first two rows have no state, and hold all the claims but those in `app`.
+
+| Part | Modules |
 |-|-|
-| The knowledge | `causes`, `checks`, `signs`, `key`, `chocolate`, `wording`, `remedies` |
-| The rules | `evidence`, `doubt`, `finding`, `record`, `advice`, `slip`, `outcome`, `saved_state` |
-| The state | `bench`, `unsaved_work` |
-| The views | `app`, `particulars`, `questions`, `tick_box`, `margin`, `report`, `this_bowl`, `fresh_strip`, `remove_line` |
+| The knowledge | `causes`, `checks`, `signs`, `key`, `chocolate` |
+| The rules and their words | `evidence` (what stands, and what to ask), `doubt`, `finding`, `remedies`, `record` (its lines), `advice` (what to try next), `slip`, `outcome` (what a slip puts in the record), `wording`, `saved_state` (all that's saved, and each change to it) |
+| The state | `unsaved_work` (the warnings of rule 18), `bench` (saving, and other tabs) |
 | The drawings | `surface`, `swatch`, `specimen`, `curve` |
+| The views | `particulars`, `tick_box`, `questions`, `margin`, `fresh_strip`, `report`, `remove_line`, `this_bowl`, `app` |
+
+A module's tests are in the .tests file of the same name. Besides those, older_saves.tests has the slips
+that older pages saved, helpers.tests the shared steps and runs of ticks, and deeds.tests the steps of the
+random runs. Spec functions, claims, the tests' plain models and the second key in key.tests copy the code
+on purpose, so don't merge them with what they check.
 
 The page uses Stet's look, icons, dialog and relative time, and extra/data_table for the record. It
-leaves out toasts, since a new slip and a removal both ask first, and tooltips, since
-every hint is printed.
+leaves out toasts, since a new slip and a removal both ask first, and tooltips, since every hint is
+printed.
