@@ -87,6 +87,7 @@ fn change_other_tabs_slip(change: Change) {
 }
 
 fn take_other_tabs_slip() -> Bench {
+  // This makes `last_saved` the other tab's slip.
   @known_text = saved_text()
 
   // The slot may not have heard of that save either, and `save` asks it what's there already.
